@@ -1,0 +1,97 @@
+// A patch of cloth, and the pattern of running stitches on it.
+//
+// Rows and columns are the lines that are stitched, and squares are the cloth between them. The
+// code counts them from 0 at the top left, and only what a person reads counts from 1.
+
+// The bound only keeps a patch's area within what a list can hold.
+pub type Side = Int where 1 <= it <= 1 << 24
+
+// The size of a patch, in squares.
+pub data Patch { width: Side, height: Side }
+
+pub type Direction = row | column
+
+pub data Line { direction: Direction, index: Int }
+
+// One square's length of a line, `along` squares from the line's left or top end.
+pub data Edge { line: Line, along: Int }
+
+pub table Start | digit: Str {
+  stitch        | "1"
+  gap           | "0"
+}
+
+pub data Pattern { patch: Patch, rows: List<Start>, columns: List<Start> }
+  where rows.size == patch.height + 1 and columns.size == patch.width + 1
+
+pub Patch is Shown {
+  fn text(self) -> Text { "{@width}x{@height}" }
+}
+
+pub Patch is FromText {
+  misfit = "must be a width and a height in squares, such as 25x17"
+
+  fn read(text: Str) -> Patch? {
+    (width, height) = text.cut('x')
+    Patch { width: try read_side(width), height: try read_side(try height) }
+  }
+}
+
+fn read_side(digits: Str) -> Side? { Side.of(try digits.parse_digits(10)) }
+
+// The border is stitched too, so there's one more line than there are squares.
+pub fn Patch.line_count(self, direction: Direction) -> Size {
+  match direction {
+    :row => @height + 1
+    :column => @width + 1
+  }
+}
+
+pub fn Patch.line_length(self, direction: Direction) -> Side {
+  match direction {
+    :row => @width
+    :column => @height
+  }
+}
+
+pub fn Patch.has(self, edge: Edge) -> Bool {
+  0 <= edge.line.index < @line_count(edge.line.direction)
+    and 0 <= edge.along < @line_length(edge.line.direction)
+}
+
+pub fn Edge.on_row(row: Int, along: Int) -> Edge {
+  Edge { line: Line { direction: :row, index: row }, along }
+}
+
+pub fn Edge.on_column(column: Int, along: Int) -> Edge {
+  Edge { line: Line { direction: :column, index: column }, along }
+}
+
+// Returns the only start that puts a stitch on this edge.
+pub fn Edge.needed_start(self) -> Start {
+  if @along % 2 == 0 { :stitch } else { :gap }
+}
+
+pub fn Pattern.starts(self, direction: Direction) -> [Start] {
+  match direction {
+    :row => @rows
+    :column => @columns
+  }
+}
+
+// There are no stitches off the patch.
+pub fn Pattern.has_stitch(self, edge: Edge) -> Bool {
+  @patch.has(edge) and @starts(edge.line.direction)[edge.line.index] == edge.needed_start()
+}
+
+// Every line begins as its start says, and then alternates to its end.
+pub proof fn lines_alternate(pattern: Pattern, edge: Edge, next: Edge) {
+  require pattern.patch.has(edge)
+  claim if edge.along == 0 {
+    pattern.has_stitch(edge) == (pattern.starts(edge.line.direction)[edge.line.index] == :stitch)
+  }
+
+  claim if pattern.patch.has(next) and next.line == edge.line and next.along == edge.along + 1 {
+    pattern.has_stitch(next) != pattern.has_stitch(edge)
+  }
+}
