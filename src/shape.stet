@@ -1,0 +1,90 @@
+// A shape made of squares, apart from where it lies on a patch.
+import ./pattern { Edge }
+
+// A square is named by the row above it and the column to its left. Squares sort in reading order.
+pub data Square { row: Int, column: Int }
+
+pub Square is Ordered
+
+// The squares are in reading order, and are moved up and left as far as they go.
+pub type Shape {
+  pub readonly squares: List<Square>,
+  pub readonly width: Int,
+  pub readonly height: Int,
+} where squares.size > 0
+
+// Returns each neighboring square, with the edge between the two.
+pub fn Square.sides(self) -> [(Square, Edge); 4] {
+  [
+    (Square { row: @row - 1, column: @column }, Edge.on_row(@row, @column)),
+    (Square { row: @row + 1, column: @column }, Edge.on_row(@row + 1, @column)),
+    (Square { row: @row, column: @column - 1 }, Edge.on_column(@column, @row)),
+    (Square { row: @row, column: @column + 1 }, Edge.on_column(@column + 1, @row)),
+  ]
+}
+
+pub fn Shape.new(squares: [Square]) -> Shape {
+  require squares.size > 0
+
+  var top = squares[0].row, bottom = top, left = squares[0].column, right = left
+  for square in squares {
+    top = min(top, square.row)
+    bottom = max(bottom, square.row)
+    left = min(left, square.column)
+    right = max(right, square.column)
+  }
+
+  var moved = squares.map(square => Square { row: square.row - top, column: square.column - left })
+  moved.sort()
+  Shape { squares: moved, width: right - left + 1, height: bottom - top + 1 }
+}
+
+// Returns the edges that have the shape on just one side, including those around any holes.
+pub fn Shape.outline(self) -> List<Edge> {
+  inside = Set.of(@squares)
+  var edges = List<Edge>()
+  for square in @squares {
+    for (neighbor, edge) in square.sides() {
+      if not inside.has(neighbor) { edges.push(edge) }
+    }
+  }
+
+  edges
+}
+
+// Returns the one shape that stands for all of this one's turned and mirrored copies.
+pub fn Shape.canonical(self) -> Shape {
+  var best = copy self
+  for transposed in [false, true] {
+    for down in [1, -1] {
+      for across in [1, -1] {
+        image = Shape(@squares.map(square => {
+          (row, column) = if transposed {
+            (square.column, square.row)
+          } else {
+            (square.row, square.column)
+          }
+
+          Square { row: row * down, column: column * across }
+        }))
+
+        if (image.height, image.squares[..]) < (best.height, best.squares[..]) { best = image }
+      }
+    }
+  }
+
+  best
+}
+
+// Draws the shape as a sketch does, with # for its squares.
+pub fn Shape.drawing(self) -> List<Text> {
+  inside = Set.of(@squares)
+  List.filled_by(@height, row => {
+    var line = ""
+    for column in 0..@width {
+      line.push(if inside.has(Square { row, column }) { '#' } else { '.' })
+    }
+
+    line
+  })
+}
