@@ -1,0 +1,65 @@
+// Finds the regions that a pattern's stitches enclose, and groups them by shape.
+import ./pattern { Pattern }
+import ./shape { Shape, Square }
+
+// Squares that are joined through gaps, with no gap that leads off the patch. They're in reading
+// order. A region that lies inside another is not part of it.
+pub data Region { squares: List<Square> }
+
+pub data Entry { shape: Shape, regions: List<Region> }
+
+// Returns the entries with the largest shape first.
+pub fn catalog(pattern: Pattern) -> List<Entry> {
+  var by_shape = Map<Shape, List<Region>>()
+
+  // A pattern repeats its shapes many times, so each way up is only worked out once.
+  var canonical = Map<Shape, Shape>()
+  for region in take regions(pattern) {
+    shape = Shape(region.squares)
+    by_shape.get_or_insert(canonical.get_or_insert_by(shape, () => shape.canonical()), [])
+      .push(region)
+  }
+
+  var entries = List<Entry>()
+  for shape, regions in take by_shape { entries.push(Entry { shape, regions }) }
+  entries.sort_by(entry => -entry.shape.squares.size)
+  entries
+}
+
+fn regions(pattern: Pattern) -> List<Region> {
+  var seen = List.filled(pattern.patch.height, List.filled(pattern.patch.width, false))
+  var found = List<Region>()
+  for row in 0..pattern.patch.height {
+    for column in 0..pattern.patch.width {
+      if not seen[row][column]
+          and flood(pattern, Square { row, column }, edit seen) is some(region) {
+        found.push(region)
+      }
+    }
+  }
+
+  found
+}
+
+// Marks every square that's joined to this one, and returns them if they're enclosed.
+fn flood(pattern: Pattern, first: Square, edit seen: [List<Bool>]) -> Region? {
+  var squares: List<Square> = [first], visited = 0, leaks = false
+  seen[first.row][first.column] = true
+  while visited < squares.size {
+    for (next, edge) in squares[visited].sides() {
+      if pattern.has_stitch(edge) { continue }
+      if not (0 <= next.row < pattern.patch.height and 0 <= next.column < pattern.patch.width) {
+        leaks = true
+      } else if not seen[next.row][next.column] {
+        seen[next.row][next.column] = true
+        squares.push(next)
+      }
+    }
+
+    visited += 1
+  }
+
+  if leaks { return none }
+  squares.sort()
+  Region { squares }
+}

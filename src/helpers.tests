@@ -1,0 +1,23 @@
+// What several modules' tests share.
+import random
+import ./fill
+import ./pattern { Patch, Pattern, Start }
+
+// Builds a pattern from its starts, where 1 is a stitch.
+pub fn pattern_of(rows: Str, columns: Str) -> Pattern {
+  Pattern {
+    patch: Patch { width: columns.size - 1, height: rows.size - 1 },
+    rows: rows.bytes.map(start_of),
+    columns: columns.bytes.map(start_of),
+  }
+}
+
+fn start_of(digit: u8) -> Start {
+  if digit == '1' { :stitch } else { :gap }
+}
+
+pub fn random_pattern(patch: Patch, seed: Int) -> Pattern {
+  var rng = random.new(seed)
+  rows = fill.shuffle(patch.height + 1, edit rng)
+  Pattern { patch, rows, columns: fill.shuffle(patch.width + 1, edit rng) }
+}
