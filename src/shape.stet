@@ -88,3 +88,15 @@ pub fn Shape.drawing(self) -> List<Text> {
     line
   })
 }
+
+// Returns true if any square can be reached from any other, through the sides that they share.
+pub fn Shape.is_one_piece(self) -> Bool {
+  var unreached = Set.of(@squares[1..]), waiting: List<Square> = [@squares[0]]
+  while waiting.pop() is some(square) {
+    for (neighbor, _) in square.sides() {
+      if unreached.swap_remove(neighbor) { waiting.push(neighbor) }
+    }
+  }
+
+  unreached.is_empty()
+}

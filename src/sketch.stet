@@ -1,0 +1,104 @@
+// Reads a file of sketches. Each is a drawing, which may have a heading above it:
+//
+//     cross at row 2, column 5
+//     .#.
+//     ###
+//     .#.
+import ./shape { Shape, Square }
+
+// `corner` is where the top left of the shape has to lie, if the stitcher chose.
+pub data Sketch { name: Text?, corner: Square?, shape: Shape }
+
+pub table Problem | message: Str {
+  bad_mark        | "a drawing has only # for the shape, and . or a space for the cloth around it"
+  bad_name        | "a name can't have control characters"
+  bad_place       | "a place is written as in: cross at row 2, column 5"
+  no_squares      | "this sketch has no # in it"
+  in_pieces       | "this sketch is in several pieces, so draw each as a sketch of its own"
+}
+
+pub data Unreadable { line_number: Int, problem: Problem }
+
+// A sketch that's being read.
+type Draft {
+  line_number: Int,
+  name: Text? = none,
+  corner: Square? = none,
+  row_count: Size = 0,
+  squares: List<Square> = [],
+}
+
+pub fn parse(text: Str) -> List<Sketch> {
+  var sketches = List<Sketch>(), draft: Draft? = none
+  for index, line in text.trim_prefix("\u{feff}").lines() {
+    line_number = index + 1
+    content = line.trim()
+    if content.starts_with("//") { continue }
+
+    if content.has('#') or content.starts_with(".") {
+      var current = draft.take() else Draft { line_number }
+      current.add_row(line.trim_end(), line_number)
+      draft = current
+    } else {
+      if draft.take() is some(done) { sketches.push(done.finish()) }
+      if not content.is_empty() { draft = parse_heading(content, line_number) }
+    }
+  }
+
+  if draft is some(done) { sketches.push(done.finish()) }
+  sketches
+}
+
+fn parse_heading(heading: Str, line_number: Int) -> Draft {
+  words = heading.words().list()
+  at = words.find_last_where(word => word == "at") else words.size
+  name = words[..at].join(" ")
+  if name.char_list().any(char => char.is_unsafe_to_print()) {
+    fail Unreadable { line_number, problem: :bad_name }
+  }
+
+  var draft = Draft { line_number }
+  if not name.is_empty() { draft.name = name }
+  if at < words.size {
+    draft.corner = parse_place(words[at + 1..].join(" "))
+      else fail Unreadable { line_number, problem: :bad_place }
+  }
+
+  draft
+}
+
+fn parse_place(place: Str) -> Square? {
+  spaced = place.replace(",", " ")
+  ["row", row, "column", column] = spaced.words().list() else return none
+  Square { row: try parse_line_number(row), column: try parse_line_number(column) }
+}
+
+// People count lines from 1. No patch has more of them than a u32 can count.
+fn parse_line_number(digits: Str) -> Size? {
+  Size.of(Int(try u32.of(try digits.parse_digits(10))) - 1)
+}
+
+fn Draft.add_row(edit self, marks: Str, line_number: Int) {
+  for column, mark in marks.bytes {
+    match mark {
+      '#' => @squares.push(Square { row: @row_count, column })
+      '.' | ' ' => {}
+      else => fail Unreadable { line_number, problem: :bad_mark }
+    }
+  }
+
+  @row_count += 1
+}
+
+fn Draft.finish(self) -> Sketch {
+  if @squares.is_empty() {
+    fail Unreadable { line_number: @line_number, problem: :no_squares }
+  }
+
+  shape = Shape(@squares)
+  if not shape.is_one_piece() {
+    fail Unreadable { line_number: @line_number, problem: :in_pieces }
+  }
+
+  Sketch { name: @name, corner: @corner, shape }
+}

@@ -1,0 +1,42 @@
+fn read(text: Str) -> List<(Text?, Square?, Text)> {
+  parse(text).map(sketch => (sketch.name, sketch.corner, sketch.shape.drawing().join("/")))
+}
+
+test "a blank line or a heading begins the next sketch" {
+  expect read("// Mine.\nbig cross\n.#.\n###\n.#.\n\n#\nbar\n##")
+    == [("big cross", none, ".#./###/.#."), (none, none, "#"), ("bar", none, "##")]
+  expect read(each("", "\n \n", "// Nothing yet.")).is_empty()
+}
+
+test "spaces, margins and Windows' line ends make no difference" {
+  expect read(each(" #\n###\n #", "....\n..#\n.###...\n..#\n.", "\u{feff}.#\r\n### \r\n.#\r\n"))
+    == [(none, none, ".#./###/.#.")]
+}
+
+test "a place counts lines from 1" {
+  corner = Square { row: 1, column: 4 }
+  expect read("dot at row 2, column 5\n#") == [("dot", corner, "#")]
+  expect read(each("at row 2,column 5\n#", "at  row 2 column 5\n#")) == [(none, corner, "#")]
+}
+
+test "a place that can't be read is not taken for a name" {
+  place =
+    each("", "2,5", "row 0, column 1", "row 1", "column 1, row 1", "row 99999999999, column 1")
+  expect parse("dot at {place}\n#") fails Unreadable { line_number: 1, problem: :bad_place }
+}
+
+test "mistakes are refused with their line" {
+  expect parse("a\n#\n#x") fails Unreadable { line_number: 3, problem: :bad_mark }
+  expect parse("\t#") fails Unreadable { line_number: 1, problem: :bad_mark }
+  expect parse("a\u{1b}b\n#") fails Unreadable { line_number: 1, problem: :bad_name }
+  expect parse(each("#\n\nlonely\n\n#", "#\n\n...")) fails Unreadable {
+    line_number: 3,
+    problem: :no_squares,
+  }
+
+  expect parse(each("a\n#.#", "a\n#.\n.#")) fails Unreadable { line_number: 1, problem: :in_pieces }
+}
+
+test "any text is read or refused" (text: Text) {
+  _ = parse(text) catch _ {}
+}
