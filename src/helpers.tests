@@ -21,3 +21,13 @@ pub fn random_pattern(patch: Patch, seed: Int) -> Pattern {
   rows = fill.shuffle(patch.height + 1, edit rng)
   Pattern { patch, rows, columns: fill.shuffle(patch.width + 1, edit rng) }
 }
+
+// Shapes that can be stitched.
+pub table Motif | drawing: Str {
+  dot           | "#"
+  cross         | ".#.\n###\n.#."
+  tower         | ".#.\n###\n.#.\n###\n.#."
+  bridge        | ".#.#.\n#####\n.#.#."
+  flower        | "..#..\n.###.\n#####\n.###.\n..#.."
+  lattice       | ".#.#.\n#####\n.#.#.\n#####\n.#.#."
+}

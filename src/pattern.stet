@@ -59,6 +59,20 @@ pub fn Patch.has(self, edge: Edge) -> Bool {
     and 0 <= edge.along < @line_length(edge.line.direction)
 }
 
+pub fn Direction.crossing(self) -> Direction {
+  match self {
+    :row => :column
+    :column => :row
+  }
+}
+
+pub fn Start.opposite(self) -> Start {
+  match self {
+    :stitch => :gap
+    :gap => :stitch
+  }
+}
+
 pub fn Edge.on_row(row: Int, along: Int) -> Edge {
   Edge { line: Line { direction: :row, index: row }, along }
 }

@@ -52,6 +52,12 @@ pub fn Shape.outline(self) -> List<Edge> {
   edges
 }
 
+// Returns the shape's first square in reading order, when its top left is at `corner`. Loops of
+// stitches never touch, so this square tells one closed shape on a patch from every other.
+pub fn Shape.first_square(self, corner: Square) -> Square {
+  Square { row: corner.row + @squares[0].row, column: corner.column + @squares[0].column }
+}
+
 // Returns the one shape that stands for all of this one's turned and mirrored copies.
 pub fn Shape.canonical(self) -> Shape {
   var best = copy self

@@ -1,0 +1,217 @@
+// Searches for places where the sketches agree on every line.
+//
+// A shape forces each row and column that it touches. Moving it one square across flips the starts
+// that it needs of its rows, and moving it one down flips those of its columns. Apart from that,
+// rows and columns don't affect each other, so the search chooses a shape's rows and its columns in
+// separate steps. It always takes the step that has the fewest choices.
+import ./fill { mirror }
+import ./forced { Forced }
+import ./pattern { Direction, Patch, Start }
+import ./shape { Shape, Square }
+import ./sketch { Sketch }
+
+// `placed` has the top left corner of each sketch.
+pub type Outcome = placed(List<Square>) | impossible | gave_up
+
+// Where a shape's first row or column goes, and whether the starts that it needs are flipped.
+type Slot { offset: Int, flipped: Bool }
+
+// The starts that a shape needs in one direction, when it's in the patch's top left corner.
+type Strip { starts: List<Start>, slot: Slot? }
+
+// The strips here, and the lines in a Search, are indexed by their Direction.
+type Piece { shape: Shape, strips: List<Strip> }
+
+// While `mirrored` is true, each line starts as its mirror image does.
+type Lines { starts: List<Start?>, mirrored: Bool }
+
+// `taken` has the first square of each piece that has both of its slots.
+type Search { lines: List<Lines>, pieces: List<Piece>, taken: Set<Square>, tries_left: Int }
+
+// Places each sketch that has no place yet, as near the middle as it can, and as a shape of its
+// own. Each sketch has to agree with itself, and `forced` has to include those that have a place.
+//
+// It looks first for places that let the whole pattern mirror, and then settles for less. Each of
+// those searches gives up after `tries` dead ends, since some would otherwise run for years.
+pub fn place(patch: Patch, forced: Forced, sketches: [Sketch], tries: Int) -> Outcome {
+  pieces = sketches.map(sketch => Piece(sketch))
+  taken = Set.of(pieces.filter_map(piece => piece.first_square()))
+  var outcome = Outcome.impossible
+  for (rows_mirror, columns_mirror) in [
+    (true, true),
+    (false, true),
+    (true, false),
+    (false, false),
+  ] {
+    rows = Lines.of(forced.starts(:row, patch.line_count(:row)), rows_mirror) else continue
+    columns =
+      Lines.of(forced.starts(:column, patch.line_count(:column)), columns_mirror) else continue
+    var search = Search { lines: [rows, columns], pieces, taken, tries_left: tries }
+    outcome = search.run()
+    if outcome is :placed(_) { break }
+  }
+
+  outcome
+}
+
+fn Search.run(edit self) -> Outcome {
+  (index, direction, slots) = @tightest_step() else return :placed(
+    @pieces.map(piece => piece.corner() else panic("every piece has its slots"))
+  )
+
+  axis = Int(direction)
+  before = copy @lines[axis]
+  for slot in slots {
+    @lines[axis].settle(@pieces[index].strips[axis], slot)
+    @pieces[index].strips[axis].slot = slot
+    first_square = @pieces[index].first_square()
+    if first_square is some(square) { @taken.add(square) }
+
+    outcome = @run()
+    if outcome is not :impossible { return outcome }
+    if @tries_left <= 0 { return :gave_up }
+    @tries_left -= 1
+
+    if first_square is some(square) { _ = @taken.swap_remove(square) }
+    @pieces[index].strips[axis].slot = none
+    @lines[axis] = before
+  }
+
+  :impossible
+}
+
+// Returns the piece and direction that have the fewest slots left, with those slots, nearest the
+// middle first. Returns none when every piece is placed.
+fn Search.tightest_step(self) -> (Int, Direction, List<Slot>)? {
+  var tightest: (Int, Direction, List<Slot>)? = none, fewest = Int.max_value()
+  for index, piece in @pieces {
+    for direction in Direction.all {
+      if piece.strips[Int(direction)].slot is not none { continue }
+      var slots = @open_slots(piece, direction, fewest)
+      if slots.size < fewest {
+        fewest = slots.size
+        middle = @middle_slot(piece, direction)
+        slots.sort_by(slot => ((slot.offset - middle.offset).abs(), slot.flipped != middle.flipped))
+        tightest = (index, direction, slots)
+      }
+    }
+  }
+
+  tightest
+}
+
+// Returns the slot that a piece would have in the middle of the patch.
+fn Search.middle_slot(self, piece: Piece, direction: Direction) -> Slot {
+  (axis, crossing) = (Int(direction), Int(direction.crossing()))
+  Slot {
+    offset: @lines[axis].middle_offset(piece.strips[axis]),
+    flipped: is_odd(@lines[crossing].middle_offset(piece.strips[crossing])),
+  }
+}
+
+// Stops looking once it has found `enough`.
+fn Search.open_slots(self, piece: Piece, direction: Direction, enough: Int) -> List<Slot> {
+  lines = @lines[Int(direction)]
+  strip = piece.strips[Int(direction)]
+  var slots = List<Slot>()
+  for offset in 0..=lines.starts.size - strip.starts.size {
+    if slots.size >= enough { break }
+    for flipped in [false, true] {
+      slot = Slot { offset, flipped }
+      if @suits_crossing_slot(piece, direction, slot) and lines.admits(strip, slot) {
+        slots.push(slot)
+      }
+    }
+  }
+
+  slots
+}
+
+// A piece's two slots have to describe one place, which no other piece has.
+fn Search.suits_crossing_slot(self, piece: Piece, direction: Direction, slot: Slot) -> Bool {
+  crossing = piece.strips[Int(direction.crossing())].slot else return true
+  corner = match direction {
+    :row => Square { row: slot.offset, column: crossing.offset }
+    :column => Square { row: crossing.offset, column: slot.offset }
+  }
+
+  slot.flipped == is_odd(crossing.offset)
+    and crossing.flipped == is_odd(slot.offset)
+    and not @taken.has(piece.shape.first_square(corner))
+}
+
+fn is_odd(number: Int) -> Bool { number % 2 == 1 }
+
+fn Piece.new(sketch: Sketch) -> Piece {
+  shape = sketch.shape
+
+  // A closed outline has a stitch on every line that it touches, so each of these is overwritten.
+  var strips = [shape.height, shape.width].map(squares => {
+    Strip { starts: List.filled(squares + 1, Start.gap), slot: none }
+  })
+
+  for edge in shape.outline() {
+    strips[Int(edge.line.direction)].starts[edge.line.index] = edge.needed_start()
+  }
+
+  if sketch.corner is some(corner) {
+    strips[Int(Direction.row)].slot = Slot { offset: corner.row, flipped: is_odd(corner.column) }
+    strips[Int(Direction.column)].slot = Slot { offset: corner.column, flipped: is_odd(corner.row) }
+  }
+
+  Piece { shape, strips }
+}
+
+fn Piece.corner(self) -> Square? {
+  Square {
+    row: (try @strips[Int(Direction.row)].slot).offset,
+    column: (try @strips[Int(Direction.column)].slot).offset,
+  }
+}
+
+fn Piece.first_square(self) -> Square? { @shape.first_square(try @corner()) }
+
+fn Strip.start(self, index: Int, slot: Slot) -> Start {
+  if slot.flipped { @starts[index].opposite() } else { @starts[index] }
+}
+
+// Returns none if the lines are to mirror, and those that are forced don't.
+fn Lines.of(forced: [Start?], mirrored: Bool) -> Lines? {
+  var lines = Lines { starts: List.filled(forced.size, none), mirrored }
+  for index, start in forced {
+    needed = start else continue
+    if lines.starts[index] == needed.opposite() { return none }
+    lines.set(index, needed)
+  }
+
+  lines
+}
+
+// Returns the line that has to start as this one does, which may be itself.
+fn Lines.partner(self, index: Int) -> Int {
+  if @mirrored { mirror(index, @starts.size) else index } else { index }
+}
+
+fn Lines.middle_offset(self, strip: Strip) -> Int { (@starts.size - strip.starts.size) / 2 }
+
+fn Lines.admits(self, strip: Strip, slot: Slot) -> Bool {
+  for index in 0..strip.starts.size {
+    needed = strip.start(index, slot)
+    if @starts[slot.offset + index] == needed.opposite() { return false }
+
+    // A strip that lies across the mirror has to agree with its own image.
+    image = @partner(slot.offset + index) - slot.offset
+    if 0 <= image < index and strip.start(image, slot) != needed { return false }
+  }
+
+  true
+}
+
+fn Lines.settle(edit self, strip: Strip, slot: Slot) {
+  for index in 0..strip.starts.size { @set(slot.offset + index, strip.start(index, slot)) }
+}
+
+fn Lines.set(edit self, index: Int, start: Start) {
+  @starts[index] = start
+  @starts[@partner(index)] = start
+}
