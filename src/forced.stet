@@ -1,5 +1,5 @@
 // Deduces which starts are forced, from what's demanded of each line.
-import ./pattern { Direction, Line, Start }
+import ./pattern { Direction, Edge, Line, Start }
 import ./shape { Square }
 
 // Who wants a line to start a certain way. `index` is a sketch's position in its file, and `corner`
@@ -46,6 +46,10 @@ pub fn deduce(demands: [Demand]) -> Forced {
 }
 
 pub fn Forced.has(self, line: Line) -> Bool { @by_line.has(line) }
+
+pub fn Forced.rules_out(self, stitch: Edge) -> Bool {
+  @by_line.get(stitch.line) is some(demand) and demand.start != stitch.needed_start()
+}
 
 // Returns the start of each of a patch's rows or columns, or none where it's free.
 pub fn Forced.starts(self, direction: Direction, count: Size) -> List<Start?> {

@@ -1,0 +1,202 @@
+// Turns what a stitcher asks for into a pattern, or says why there's none.
+import random
+import ./fill
+import ./forced { Demand, Disagreement, Forced, deduce }
+import ./pattern { Direction, Edge, Line, Patch, Pattern, Start }
+import ./placing
+import ./shape { Shape, Square }
+import ./sketch { Sketch }
+
+pub data Request {
+  patch: Patch,
+  sketches: List<Sketch>,
+  given: List<Demand> = [],  // starts that the stitcher chose herself
+  seed: Int? = none,         // fills the free lines at random, instead of by echo
+  tries: Int,
+}
+
+// `corners` has the top left of each sketch.
+pub data Plan { pattern: Pattern, forced: Forced, corners: List<Square> }
+
+// An `index` is a sketch's position in the request.
+pub type Refusal =
+  | unstitchable(index: Int, line: Line)  // It disagrees with itself, on this line of its drawing.
+  | off_patch(index: Int)
+  | conflict(Disagreement)
+  | conflict_anywhere(Disagreement)  // No places would do, and this is what stops the best ones.
+  | no_room(index: Int)  // Every place for it is taken by another sketch of the same shape.
+  | gave_up
+
+pub fn plan(request: Request) -> Plan {
+  claim if succeeds { honors(result, request) }
+  claim if succeeds { free_lines_mirror(result.pattern, result.forced) }
+
+  for index, sketch in request.sketches { check_alone(request.patch, sketch, index) }
+  var fixed = copy request.given
+  for index, sketch in request.sketches {
+    if sketch.corner is some(corner) { fixed.append(demands(sketch.shape, index, corner)) }
+  }
+
+  settled = deduce(fixed) catch e { fail Refusal.conflict(e) }
+  match placing.place(request.patch, settled, request.sketches, request.tries) {
+    :placed(corners) => stitched(request, corners)
+    :impossible => fail explain(request, fixed)
+    :gave_up => fail Refusal.gave_up
+  }
+}
+
+// The pattern has every start that was given, and every stitch of every sketch's outline, at the
+// place that's reported, which is the sketch's own if it has one.
+spec fn honors(plan: Plan, request: Request) -> Bool {
+  plan.pattern.patch == request.patch
+    and plan.corners.size == request.sketches.size
+    and every demand in request.given { meets(plan.pattern, demand) }
+    and every index, sketch in request.sketches {
+      (sketch.corner is none or sketch.corner == plan.corners[index])
+        and every edge in sketch.shape.outline() {
+          plan.pattern.has_stitch(moved(edge, plan.corners[index]))
+        }
+    }
+}
+
+spec fn meets(pattern: Pattern, demand: Demand) -> Bool {
+  starts = pattern.starts(demand.line.direction)
+  if 0 <= demand.line.index < starts.size {
+    starts[demand.line.index] == demand.start
+  } else {
+    true
+  }
+}
+
+spec fn free_lines_mirror(pattern: Pattern, forced: Forced) -> Bool {
+  every direction: Direction {
+    starts = pattern.starts(direction)
+    every index, start in starts {
+      if not forced.has(Line { direction, index })
+          and fill.mirror(index, starts.size) is some(image) {
+        start == starts[image]
+      }
+    }
+  }
+}
+
+// Nothing is proved about the search, so this checks the corners that it found.
+fn stitched(request: Request, corners: [Square]) -> Plan {
+  require corners.size == request.sketches.size
+  require every index, sketch in request.sketches {
+    (sketch.corner is none or sketch.corner == corners[index])
+      and is_on_patch(request.patch, sketch.shape, corners[index])
+  }
+
+  claim honors(result, request)
+  claim free_lines_mirror(result.pattern, result.forced)
+
+  all = all_demands(request, corners)
+  forced = deduce(all) catch _ { panic("the search only returns places that agree") }
+  pattern = filled(request.patch, forced, request.seed)
+  prove every demand in all { meets(pattern, demand) }
+  Plan { pattern, forced, corners }
+}
+
+fn all_demands(request: Request, corners: [Square]) -> List<Demand> {
+  require corners.size == request.sketches.size
+  claim every demand in request.given { result.has(demand) }
+  claim every index, sketch in request.sketches {
+    every edge in sketch.shape.outline() { result.has(demand_for(edge, index, corners[index])) }
+  }
+
+  var all = copy request.given
+  for index, sketch in request.sketches { all.append(demands(sketch.shape, index, corners[index])) }
+  all
+}
+
+fn is_on_patch(patch: Patch, shape: Shape, corner: Square) -> Bool {
+  shape.outline().all(edge => patch.has(moved(edge, corner)))
+}
+
+pub fn moved(edge: Edge, corner: Square) -> Edge {
+  match edge.line.direction {
+    :row => Edge.on_row(edge.line.index + corner.row, edge.along + corner.column)
+    :column => Edge.on_column(edge.line.index + corner.column, edge.along + corner.row)
+  }
+}
+
+fn demands(shape: Shape, index: Int, corner: Square) -> List<Demand> {
+  claim every edge in shape.outline() { result.has(demand_for(edge, index, corner)) }
+
+  shape.outline().map(edge => demand_for(edge, index, corner))
+}
+
+fn demand_for(edge: Edge, index: Int, corner: Square) -> Demand {
+  stitch = moved(edge, corner)
+  Demand { line: stitch.line, start: stitch.needed_start(), source: :sketch(index, corner) }
+}
+
+fn check_alone(patch: Patch, sketch: Sketch, index: Int) {
+  origin = Square { row: 0, column: 0 }
+  _ = deduce(demands(sketch.shape, index, origin)) catch e {
+    fail Refusal.unstitchable(index, e.first.line)
+  }
+
+  if not is_on_patch(patch, sketch.shape, sketch.corner else origin) {
+    fail Refusal.off_patch(index)
+  }
+}
+
+fn filled(patch: Patch, forced: Forced, seed: Int?) -> Pattern {
+  claim result.patch == patch
+  claim free_lines_mirror(result, forced)
+  claim every line, demand in forced.by_line {
+    if line == demand.line { meets(result, demand) }
+  }
+
+  Pattern {
+    patch,
+    rows: filled_starts(patch, forced, :row, seed),
+    columns: filled_starts(patch, forced, :column, seed),
+  }
+}
+
+fn filled_starts(patch: Patch, forced: Forced, direction: Direction, seed: Int?) -> List<Start> {
+  starts = forced.starts(direction, patch.line_count(direction))
+  echoed = if seed is none { fill.echo(starts) } else { none }
+  var rng = random.stream(seed else 0, Int(direction))
+  fill.complete(starts, echoed else fill.shuffle(starts.size, edit rng))
+}
+
+// Finds a line to blame when the sketches can't all be placed. It gives each sketch in turn its
+// best place, until one of them disagrees even there.
+fn explain(request: Request, fixed: [Demand]) -> Refusal {
+  var so_far = copy fixed, taken = Set<Square>()
+  for sketch in request.sketches {
+    if sketch.corner is some(corner) { taken.add(sketch.shape.first_square(corner)) }
+  }
+
+  for index, sketch in request.sketches {
+    if sketch.corner is not none { continue }
+    forced = deduce(so_far) catch e { return :conflict_anywhere(e) }
+    corner = best_corner(request.patch, forced, taken, sketch.shape) else return :no_room(index)
+    taken.add(sketch.shape.first_square(corner))
+    so_far.append(demands(sketch.shape, index, corner))
+  }
+
+  _ = deduce(so_far) catch e { return :conflict_anywhere(e) }
+  panic("the search would have found these places")
+}
+
+// Returns the place that isn't taken where the fewest of a shape's stitches are ruled out.
+fn best_corner(patch: Patch, forced: Forced, taken: Set<Square>, shape: Shape) -> Square? {
+  outline = shape.outline()
+  var best: Square? = none, fewest = Int.max_value()
+  for row in 0..=patch.height - shape.height {
+    for column in 0..=patch.width - shape.width {
+      corner = Square { row, column }
+      if taken.has(shape.first_square(corner)) { continue }
+      missing = outline.count(edge => forced.rules_out(moved(edge, corner)))
+      if missing == 0 { return corner }
+      if missing < fewest { (best, fewest) = (corner, missing) }
+    }
+  }
+
+  best
+}
