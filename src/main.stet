@@ -1,32 +1,85 @@
-// The command: reads its options, and writes the guide.
+// The command: reads its options and the sketches, and writes the guide.
 import cli
 import io
+import system
+import ./forced { Demand }
 import ./guide
-import ./pattern { Patch, Pattern }
+import ./pattern { Patch }
+import ./plan { Refusal, Request }
 import ./repeat { Repeat }
+import ./sketch { Sketch, Unreadable }
+import ./wording
 
-// Draws a hitomezashi stitching guide.
+// Finds a hitomezashi pattern that has the shapes you sketch, and draws its stitching guide as SVG.
 data Options {
-  size: Patch,      // the patch's width and height in squares, such as 25x17
-  out: cli.File?,   // save the guide here, instead of printing it
-  rows: Repeat,     // how the rows start, repeated: 1 is a stitch and 0 a gap
-  columns: Repeat,  // the same for the columns
+  size: Patch,            // the patch's width and height in squares, such as 25x17
+  sketches: cli.File?,    // shapes drawn with # and ., with a blank line between them
+  out: cli.File?,         // save the guide here, instead of printing it
+  rows: Repeat?,          // how the rows start, repeated: 1 is a stitch, 0 a gap and . either
+  columns: Repeat?,       // the same for the columns
+  seed: Int?,             // fill the free lines at random, instead of echoing the forced ones
+  tries: Size = 100_000,  // how many dead ends the search for places may meet
 }
 
 Options is cli.Cli {
-  size as "SIZE", out as "-o --out FILE", rows as "--rows STARTS", columns as "--columns STARTS"
+  size as "SIZE",
+  sketches as "SKETCHES",
+  out as "-o --out FILE",
+  rows as "--rows STARTS",
+  columns as "--columns STARTS"
+}
+
+const refused_code: u8 = 1
+const bad_input_code: u8 = 2
+const gave_up_code: u8 = 3
+
+data Stop { exit_code: u8, message: Text }
+
+fn read_sketches(options: Options) -> List<Sketch> {
+  file = options.sketches else return []
+  if options.out is some(out) and io.is_same_file(file.path(), out.path()) {
+    fail Stop { exit_code: bad_input_code, message: "the guide would overwrite the sketches" }
+  }
+
+  sketch.parse(io.read_text(file.path())) catch Unreadable { line_number, problem } {
+    fail Stop {
+      exit_code: bad_input_code,
+      message: "{file.text()}:{line_number}: {problem.message}",
+    }
+  }
+}
+
+fn run(options: Options) {
+  patch = options.size
+  var given = List<Demand>()
+  if options.rows is some(rows) { given.append(rows.demands(patch, :row)) }
+  if options.columns is some(columns) { given.append(columns.demands(patch, :column)) }
+
+  request = Request {
+    patch,
+    sketches: read_sketches(options),
+    given,
+    seed: options.seed,
+    tries: options.tries,
+  }
+
+  made = plan.plan(request) catch refusal {
+    fail Stop {
+      exit_code: if refusal is :gave_up { gave_up_code } else { refused_code },
+      message: wording.refusal_message(request, refusal),
+    }
+  }
+
+  io.save_or_print(options.out?.path(), add => add(guide.draw(made.pattern)))
 }
 
 fn main() -> u8 {
   options = cli.read<Options>("onestitch") catch e { return cli.report(e) }
-  pattern = Pattern {
-    patch: options.size,
-    rows: List.filled_by(options.size.line_count(:row), index => options.rows.at(index)),
-    columns: List.filled_by(options.size.line_count(:column), index => options.columns.at(index)),
-  }
-
-  io.save_or_print(options.out?.path(), add => add(guide.draw(pattern))) catch e {
-    return io.report(2, "onestitch: {e}")
+  run(options) catch e {
+    return match e {
+      Stop(stop) => io.report(stop.exit_code, "onestitch: {system.unquoted_line(stop.message)}")
+      io.Error(error) => io.report(bad_input_code, "onestitch: {error}")
+    }
   }
 
   0

@@ -1,5 +1,6 @@
 // These tests run the real main on a simulated machine.
-import server/scenarios { CommandResult, read_file, run_command }
+import server/scenarios { CommandResult, read_file, run_command, write_file }
+import ./helpers { Motif }
 
 fn with_tool(scene: fn()) { scenarios.run(main, autostart: false, scene) }
 
@@ -20,5 +21,98 @@ test "bad options and files end with 2" with scenarios {
       exit_code: 2,
       stderr: "onestitch: \"nowhere/guide.svg\": no such file or folder\n",
     }
+  })
+}
+
+// Expects a run to stop with this message, and to leave the last guide as it was.
+fn expect_stop(arguments: Str, sketches: Str, exit_code: u8, message: Str) {
+  with_tool(() => {
+    write_file("in", sketches)
+    write_file("guide.svg", "old")
+    expect run_command("{arguments} in -o guide.svg")
+      == CommandResult { exit_code, stderr: "onestitch: {message}\n" }
+    expect read_file("guide.svg") == "old"
+  })
+}
+
+test "sketches with places are refused with the line they disagree on" with scenarios {
+  expect_stop(
+    "9x9",
+    "cross at row 2, column 1\n.#.\n###\n.#.\n\nat row 5, column 7\n#",
+    1,
+    "conflict on row 5: sketch 1 (cross) at row 2, column 1 starts it with a gap, but sketch 2 at row 5, column 7 with a stitch",
+  )
+}
+
+test "a sketch may disagree with the given starts" with scenarios {
+  expect_stop(
+    "9x9 --columns .0",
+    "at row 1, column 1\n#",
+    1,
+    "conflict on column 2: --columns starts it with a gap, but sketch 1 at row 1, column 1 with a stitch",
+  )
+}
+
+test "sketches that conflict wherever they go are refused with a line too" with scenarios {
+  expect_stop(
+    "5x5",
+    "{Motif.flower.drawing}\n\n{Motif.lattice.drawing}",
+    1,
+    "no arrangement fits a 5x5 patch; one attempt ends in a conflict on row 1: sketch 1 at row 1, column 1 starts it with a stitch, but sketch 2 at row 1, column 1 with a gap",
+  )
+}
+
+test "a sketch that can't be stitched is refused" with scenarios {
+  expect_stop(
+    "9x9",
+    "bar\n##",
+    1,
+    "sketch 1 (bar) disagrees with itself on row 1 of its outline, where stitches and gaps wouldn't alternate",
+  )
+}
+
+test "a sketch off the patch is refused" with scenarios {
+  expect_stop(
+    "4x4",
+    "at row 5, column 1\n#",
+    1,
+    "sketch 1 is 1x1, and doesn't fit on a 4x4 patch at row 5, column 1",
+  )
+}
+
+test "a sketch with no place left is refused" with scenarios {
+  expect_stop("1x1", "#\n\n#", 1, "a 1x1 patch has no place left for sketch 2")
+}
+
+test "giving up has its own exit code" with scenarios {
+  expect_stop(
+    "5x5 --tries 5",
+    "#\n\n".repeat(10),
+    3,
+    "gave up after 5 tries, though an arrangement may exist; give some sketches a place, use a larger patch or raise --tries",
+  )
+}
+
+test "a mistake in the file is reported with its line" with scenarios {
+  expect_stop("9x9", "#\n\nlonely", 2, "in:3: this sketch has no # in it")
+}
+
+test "the sketches are never overwritten" with scenarios {
+  with_tool(() => {
+    write_file("in", "#")
+    expect run_command("3x3 in -o ./in") == CommandResult {
+      exit_code: 2,
+      stderr: "onestitch: the guide would overwrite the sketches\n",
+    }
+
+    expect read_file("in") == "#"
+  })
+}
+
+test "a seed chooses a pattern, and always the same one" with scenarios {
+  with_tool(() => {
+    first = run_command("15x15 --seed 1")
+    expect first.exit_code == 0 and first == run_command("15x15 --seed 1")
+    expect first != run_command("15x15 --seed 2")
   })
 }

@@ -1,21 +1,24 @@
-// The starts that a stitcher gives directly, such as 0110, which repeat across the patch.
-import ./pattern { Start }
+// The starts that a stitcher gives directly, such as 01.0, which repeat across the patch.
+import ./forced { Demand }
+import ./pattern { Direction, Line, Patch, Start }
 
-pub type Repeat { starts: List<Start> } where starts.size > 0
+// A line whose start is none is left free.
+pub type Repeat { starts: List<Start?> } where starts.size > 0
 
 pub Repeat is Shown {
-  fn text(self) -> Text { @starts.map(start => start.digit).join("") }
+  fn text(self) -> Text { @starts.map(start => start?.digit else ".").join("") }
 }
 
 pub Repeat is FromText {
-  misfit = "must be 1 for a stitch and 0 for a gap, such as 0110"
+  misfit = "must be 1 for a stitch, 0 for a gap and . for either, such as 01.0"
 
   fn read(text: Str) -> Repeat? {
-    var starts = List<Start>()
+    var starts = List<Start?>()
     for digit in text.bytes {
       starts.push(match digit {
-        '1' => :stitch
-        '0' => :gap
+        '1' => Start.stitch
+        '0' => Start.gap
+        '.' => none
         else => return none
       })
     }
@@ -24,7 +27,22 @@ pub Repeat is FromText {
   }
 }
 
-pub fn Repeat.at(self, index: Size) -> Start { @starts[index % @starts.size] }
+pub fn Repeat.demands(self, patch: Patch, direction: Direction) -> List<Demand> {
+  var demands = List<Demand>()
+  for index in 0..patch.line_count(direction) {
+    if @starts[index % @starts.size] is some(start) {
+      demands.push(Demand { line: Line { direction, index }, start, source: :given })
+    }
+  }
 
-expect Repeat.read("011")?.at(each(0, 3, 6)) == :gap
+  demands
+}
+
+test "starts repeat to the last line, and a dot demands nothing" {
+  repeat = Repeat.read("0.1") else panic("that's a repeat")
+  demands = repeat.demands(Patch { width: 1, height: 3 }, :row)
+  expect demands.map(demand => (demand.line.index, demand.start))
+    == [(0, :gap), (2, :stitch), (3, :gap)]
+}
+
 expect Repeat.read(each("", "012", "1 0")) is none

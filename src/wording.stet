@@ -1,0 +1,50 @@
+// Names lines, sketches and refusals as a stitcher reads them, counting from 1.
+import ./forced { Demand, Disagreement }
+import ./pattern { Line }
+import ./plan { Refusal, Request }
+import ./shape { Square }
+import ./sketch { Sketch }
+
+pub fn line_name(line: Line) -> Text { "{line.direction.name} {line.index + 1}" }
+
+pub fn place_name(corner: Square) -> Text { "row {corner.row + 1}, column {corner.column + 1}" }
+
+pub fn sketch_name(sketches: [Sketch], index: Int) -> Text {
+  if sketches[index].name is some(name) {
+    "sketch {index + 1} ({name})"
+  } else {
+    "sketch {index + 1}"
+  }
+}
+
+pub fn refusal_message(request: Request, refusal: Refusal) -> Text {
+  sketches = request.sketches
+  match refusal {
+    :unstitchable(index, line) => "{sketch_name(sketches, index)} disagrees with itself on {line_name(line)} of its outline, where stitches and gaps wouldn't alternate"
+    :off_patch(index) => {
+      sketch = sketches[index]
+      place = if sketch.corner is some(corner) { " at {place_name(corner)}" } else { "" }
+      size = "{sketch.shape.width}x{sketch.shape.height}"
+      "{sketch_name(sketches, index)} is {size}, and doesn't fit on a {request.patch} patch{place}"
+    }
+    :conflict(disagreement) => conflict_message(sketches, disagreement)
+    :conflict_anywhere(disagreement) => "no arrangement fits a {request.patch} patch; one attempt ends in a {conflict_message(sketches, disagreement)}"
+    :no_room(index) =>
+      "a {request.patch} patch has no place left for {sketch_name(sketches, index)}"
+    :gave_up => "gave up after {request.tries.with_commas()} tries, though an arrangement may exist; give some sketches a place, use a larger patch or raise --tries"
+  }
+}
+
+fn conflict_message(sketches: [Sketch], disagreement: Disagreement) -> Text {
+  Disagreement { first, second } = disagreement
+  "conflict on {line_name(first.line)}: "
+    + "{demander(sketches, first)} starts it with a {first.start.name}, "
+    + "but {demander(sketches, second)} with a {second.start.name}"
+}
+
+fn demander(sketches: [Sketch], demand: Demand) -> Text {
+  match demand.source {
+    :given => "--{demand.line.direction.name}s"
+    :sketch(index, corner) => "{sketch_name(sketches, index)} at {place_name(corner)}"
+  }
+}
