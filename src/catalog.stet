@@ -63,3 +63,8 @@ fn flood(pattern: Pattern, first: Square, edit seen: [List<Bool>]) -> Region? {
   squares.sort()
   Region { squares }
 }
+
+// Returns the position of the entry that has the region with this first square.
+pub fn find_entry(entries: [Entry], first: Square) -> Int? {
+  entries.find_where(entry => entry.regions.any(region => region.squares[0] == first))
+}

@@ -1,28 +1,51 @@
-// Draws the stitching guide as an SVG image.
+// Draws the stitching guide as an SVG image: a chart of the patch, and below it the catalog.
 import markup
+import ./catalog { Entry }
 import ./pattern { Direction, Edge, Line, Pattern, Start }
+import ./plan { Plan, moved }
+import ./shape { Square }
+import ./sketch { Sketch }
+import ./wording
 
 const style: Html = embed "guide_style.svg"
 
-// These are in pixels. The chart itself is drawn in squares, and then scaled.
-const square = 20
-const margin = 24
-const heading_height = 76
-const label_width = 44
-const min_page_width = 660
+// Each is dark enough for white thread to show on it. The letters tell apart entries that share
+// one.
+const shades: List<Text> = [
+  "#c8503c", "#3f8f8a", "#b98526", "#5578c0", "#9a5c9e", "#668f45",
+  "#c4668a", "#3a93b8", "#a4683e", "#7468c4", "#8a8a3a", "#6f8196",
+]
 
-pub fn draw(pattern: Pattern) -> Text {
-  width = max(min_page_width, 2 * (margin + label_width) + pattern.patch.width * square)
-  left = (width - pattern.patch.width * square) / 2
-  top = heading_height + label_width
-  height = top + pattern.patch.height * square + margin
+// These are in pixels. The chart and the catalog's pictures are drawn in squares, and then scaled.
+const square_size = 20
+const margin = 24
+const heading_height = 90
+const label_width = 44
+const min_page_width = 720
+const text_height = 18
+const card_width = 134
+const card_height = 160
+const picture_size = 100
+
+pub fn draw(sketches: [Sketch], plan: Plan, entries: [Entry]) -> Text {
+  patch = plan.pattern.patch
+  width = max(min_page_width, 2 * (margin + label_width) + patch.width * square_size)
+  chart_left = (width - patch.width * square_size) / 2
+  chart_top = heading_height + label_width
+  catalog_top = chart_top + patch.height * square_size + 2 * margin
+  notes = wording.sketch_lines(sketches, plan, entries)
+  (listing, catalog_height) = catalog_section(entries, notes, width - 2 * margin)
+  height = catalog_top + catalog_height + margin
   page: Html = """
     <svg xmlns="http://www.w3.org/2000/svg" width="{width}" height="{height}" viewBox="0 0 {width} {height}">
     {style}<rect class="paper" width="{width}" height="{height}"/>
-    <text class="heading" x="{margin}" y="40">Hitomezashi, {pattern.patch.width} × {pattern.patch.height} squares</text>
+    <text class="heading" x="{margin}" y="40">Hitomezashi, {patch.width} × {patch.height} squares</text>
     <text x="{margin}" y="62">Stitch each row from the left and each column from the top: ● starts with a stitch, ○ with a gap.</text>
-    <g transform="translate({left} {top}) scale({square})">
-    {chart(pattern)}</g>
+    <text x="{margin}" y="80">Red starts are forced by what you asked for, and your sketches are edged in gold.</text>
+    <g transform="translate({chart_left} {chart_top}) scale({square_size})">
+    {chart(sketches, plan, entries)}</g>
+    <g transform="translate({margin} {catalog_top})">
+    {listing}</g>
     </svg>
 
     """
@@ -30,30 +53,99 @@ pub fn draw(pattern: Pattern) -> Text {
   page.xml()
 }
 
-fn chart(pattern: Pattern) -> Html {
+fn chart(sketches: [Sketch], plan: Plan, entries: [Entry]) -> Html {
+  pattern = plan.pattern
   var grid = "", lines = List<Html>()
   for direction in Direction.all {
     for index, start in pattern.starts(direction) {
       line = Line { direction, index }
       grid.add(stroke(Edge { line, along: 0 }, pattern.patch.line_length(direction)))
-      lines.push("{label(line, start)}<path class='thread' d='{stitches(pattern, line)}'/>\n")
+      mark = label(line, start, plan.forced.has(line))
+      lines.push("{mark}<path class='thread' d='{stitches(pattern, line)}'/>\n")
     }
+  }
+
+  var sketched = ""
+  for index, sketch in sketches {
+    for edge in sketch.shape.outline() { sketched.add(stroke(moved(edge, plan.corners[index]))) }
   }
 
   """
     <rect class="cloth" x="-.3" y="-.3" width="{pattern.patch.width}.6" height="{pattern.patch.height}.6" rx=".2"/>
-    <path class="grid" d="{grid}"/>
+    {List.filled_by(entries.size, index => shading(entries[index], index))}<path class="grid" d="{grid}"/>
+    <path class="sketched" d="{sketched}"/>
     {lines}
     """
 }
 
 // A line's number, and a mark for how it starts.
-fn label(line: Line, start: Start) -> Html {
+fn label(line: Line, start: Start, is_forced: Bool) -> Html {
   number = line.index + 1
-  match line.direction {
+  parts: Html = match line.direction {
     :row => "<text class='row' x='-1.15' y='{line.index}' dy='.16'>{number}</text><circle class='{start.name}' cx='-.75' cy='{line.index}' r='.18'/>"
     :column => "<text class='column' x='{line.index}' y='-1.2'>{number}</text><circle class='{start.name}' cx='{line.index}' cy='-.75' r='.18'/>"
   }
+
+  "<g class='{if is_forced { "forced" } else { "free" }}'>{parts}</g>"
+}
+
+// Shades all of an entry's regions, and letters the first square of each.
+fn shading(entry: Entry, index: Size) -> Html {
+  letters = wording.entry_letters(index)
+  var path = "", labels: Html = ""
+  for region in entry.regions {
+    path.add(area(region.squares))
+    first = region.squares[0]
+    labels.add("<text x='{first.column}.5' y='{first.row}.64'>{letters}</text>")
+  }
+
+  "<path class='region' fill='{shade(index)}' d='{path}'/>\n<g class='letters'>{labels}</g>\n"
+}
+
+fn shade(index: Size) -> Text { shades[index % shades.size] }
+
+// Returns the drawing and its height.
+fn catalog_section(entries: [Entry], notes: [Text], width: Int) -> (Html, Int) {
+  var parts: Html = "<text class='heading'>{wording.catalog_total(entries)}</text>\n"
+  for index, note in notes {
+    parts.add("<text y='{4 + (index + 1) * text_height}'>{note}</text>\n")
+  }
+
+  top = (notes.size + 1) * text_height
+  per_row = width / card_width
+  for index, entry in entries {
+    (x, y) = (index % per_row * card_width, top + index / per_row * card_height)
+    parts.add("<g transform='translate({x} {y})'>{card(entry, index)}</g>\n")
+  }
+
+  (parts, top + entries.size.ceil_div(per_row) * card_height)
+}
+
+fn card(entry: Entry, index: Size) -> Html {
+  shape = entry.shape
+  scale = min(F64(square_size), F64(picture_size) / F64(max(shape.width, shape.height)))
+  outline = shape.outline().map(edge => stroke(edge)).join("")
+  """
+    <rect class="cloth" width="122" height="114" rx="4"/>
+    <g transform="translate(61 57) scale({scale.to_fixed(5)}) translate({F64(shape.width) / -2.0} {F64(shape.height) / -2.0})">
+    <path fill="{shade(index)}" d="{area(shape.squares)}"/><path class="outline" d="{outline}"/></g>
+    <text class="count" y="131">{wording.entry_letters(index)} × {entry.regions.size}</text>
+    <text y="146">{wording.entry_size(entry)}</text>
+    """
+}
+
+// Covers squares that are in reading order, with a rectangle for each run of them.
+fn area(squares: [Square]) -> Text {
+  var path = "", length = 0
+  for index, square in squares {
+    length += 1
+    if squares.get(index + 1) != Square { row: square.row, column: square.column + 1 } {
+      path.add("M{square.column + 1 - length} {square.row}h{length}v1h-{length}z")
+      length = 0
+    }
+  }
+
+  path
 }
 
 fn stitches(pattern: Pattern, line: Line) -> Text {

@@ -2,6 +2,7 @@
 import cli
 import io
 import system
+import ./catalog { catalog }
 import ./forced { Demand }
 import ./guide
 import ./pattern { Patch }
@@ -70,7 +71,8 @@ fn run(options: Options) {
     }
   }
 
-  io.save_or_print(options.out?.path(), add => add(guide.draw(made.pattern)))
+  entries = catalog(made.pattern)
+  io.save_or_print(options.out?.path(), add => add(guide.draw(request.sketches, made, entries)))
 }
 
 fn main() -> u8 {

@@ -1,7 +1,8 @@
-// Names lines, sketches and refusals as a stitcher reads them, counting from 1.
+// Names lines, sketches, shapes and refusals as a stitcher reads them, counting from 1.
+import ./catalog { Entry, find_entry }
 import ./forced { Demand, Disagreement }
 import ./pattern { Line }
-import ./plan { Refusal, Request }
+import ./plan { Plan, Refusal, Request }
 import ./shape { Square }
 import ./sketch { Sketch }
 
@@ -15,6 +16,35 @@ pub fn sketch_name(sketches: [Sketch], index: Int) -> Text {
   } else {
     "sketch {index + 1}"
   }
+}
+
+// Letters the catalog's entries A to Z, and then AA, AB and so on.
+pub fn entry_letters(index: Size) -> Text {
+  last = "{Char(u8('A' + index % 26))}"
+  if index < 26 { last } else { entry_letters(index / 26 - 1) + last }
+}
+
+expect [0, 25, 26, 27, 701, 702].map(index => entry_letters(index)).join(" ") == "A Z AA AB ZZ AAA"
+
+pub fn entry_size(entry: Entry) -> Text {
+  "{entry.shape.width}x{entry.shape.height}, {entry.shape.squares.size.with_noun("square", "squares")}"
+}
+
+pub fn catalog_total(entries: [Entry]) -> Text {
+  if entries.is_empty() { return "No closed shapes" }
+  regions = entries.sum(entry => entry.regions.size)
+  "{regions.with_noun("closed shape", "closed shapes")} of {entries.size.with_noun("kind", "kinds")}"
+}
+
+// Says where each sketch went, and which entry it is.
+pub fn sketch_lines(sketches: [Sketch], plan: Plan, entries: [Entry]) -> List<Text> {
+  List.filled_by(sketches.size, index => {
+    corner = plan.corners[index]
+    entry = find_entry(entries, sketches[index].shape.first_square(corner))
+      else panic("a stitched outline encloses a region")
+
+    "{sketch_name(sketches, index)} is shape {entry_letters(entry)}, at {place_name(corner)}"
+  })
 }
 
 pub fn refusal_message(request: Request, refusal: Refusal) -> Text {
