@@ -129,7 +129,7 @@ fn card(entry: Entry, index: Size) -> Html {
     <rect class="cloth" width="122" height="114" rx="4"/>
     <g transform="translate(61 57) scale({scale.to_fixed(5)}) translate({F64(shape.width) / -2.0} {F64(shape.height) / -2.0})">
     <path fill="{shade(index)}" d="{area(shape.squares)}"/><path class="outline" d="{outline}"/></g>
-    <text class="count" y="131">{wording.entry_letters(index)} × {entry.regions.size}</text>
+    <text class="count" y="131">{wording.entry_count(entry, index)}</text>
     <text y="146">{wording.entry_size(entry)}</text>
     """
 }

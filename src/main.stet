@@ -9,13 +9,14 @@ import ./pattern { Patch }
 import ./plan { Refusal, Request }
 import ./repeat { Repeat }
 import ./sketch { Sketch, Unreadable }
+import ./summary
 import ./wording
 
 // Finds a hitomezashi pattern that has the shapes you sketch, and draws its stitching guide as SVG.
 data Options {
   size: Patch,            // the patch's width and height in squares, such as 25x17
   sketches: cli.File?,    // shapes drawn with # and ., with a blank line between them
-  out: cli.File?,         // save the guide here, instead of printing it
+  out: cli.File?,         // save the guide here, and print a summary instead
   rows: Repeat?,          // how the rows start, repeated: 1 is a stitch, 0 a gap and . either
   columns: Repeat?,       // the same for the columns
   seed: Int?,             // fill the free lines at random, instead of echoing the forced ones
@@ -73,6 +74,9 @@ fn run(options: Options) {
 
   entries = catalog(made.pattern)
   io.save_or_print(options.out?.path(), add => add(guide.draw(request.sketches, made, entries)))
+  if options.out is not none {
+    io.write_stdout(summary.describe(request.sketches, made, entries))
+  }
 }
 
 fn main() -> u8 {

@@ -116,3 +116,40 @@ test "a seed chooses a pattern, and always the same one" with scenarios {
     expect first != run_command("15x15 --seed 2")
   })
 }
+
+test "a saved guide comes with a summary" with scenarios {
+  with_tool(() => {
+    write_file("in", "cross\n{Motif.cross.drawing}")
+    expect run_command("11x3 in -o guide.svg") == CommandResult {
+      stdout: """
+        rows     0110
+          forced ^^^^
+        columns  011001100110
+          forced     ^^^^
+        sketch 1 (cross) is shape A, at row 1, column 5
+
+        3 closed shapes of 1 kind
+
+        A × 3 (3x3, 5 squares)
+        .#.
+        ###
+        .#.
+
+        """,
+    }
+
+    expect run_command("1x1 --rows 0 --columns 0 -o guide.svg").stdout
+      .ends_with("\nNo closed shapes\n")
+  })
+}
+
+test "every shape in a summary can be sketched, and is then found" with scenarios {
+  with_tool(() => {
+    listed = run_command("40x40 --seed {each(0..4)} -o guide.svg").stdout
+    for entry in listed.split_text("\n\n").list()[2..] {
+      drawing = entry.lines()[1..].join("\n")
+      write_file("in", drawing)
+      expect run_command("40x40 in -o guide.svg").stdout.contains(")\n{drawing}\n")
+    }
+  })
+}
