@@ -3,7 +3,7 @@
 // A shape forces each row and column that it touches. Moving it one square across flips the starts
 // that it needs of its rows, and moving it one down flips those of its columns. Apart from that,
 // rows and columns don't affect each other, so the search chooses a shape's rows and its columns in
-// separate steps. It always takes the step that has the fewest choices.
+// separate steps. It takes first the steps that have few choices, or have often had none.
 import ./fill { mirror }
 import ./forced { Forced }
 import ./pattern { Direction, Patch, Start }
@@ -17,7 +17,8 @@ pub type Outcome = placed(List<Square>) | impossible | gave_up
 type Slot { offset: Int, flipped: Bool }
 
 // The starts that a shape needs in one direction, when it's in the patch's top left corner.
-type Strip { starts: List<Start>, slot: Slot? }
+// `weight` grows each time that the strip is left with no slot.
+type Strip { starts: List<Start>, slot: Slot?, weight: Int = 1 }
 
 // The strips here, and the lines in a Search, are indexed by their Direction.
 type Piece { shape: Shape, strips: List<Strip> }
@@ -46,20 +47,35 @@ pub fn place(patch: Patch, forced: Forced, sketches: [Sketch], tries: Int) -> Ou
     rows = Lines.of(forced.starts(:row, patch.line_count(:row)), rows_mirror) else continue
     columns =
       Lines.of(forced.starts(:column, patch.line_count(:column)), columns_mirror) else continue
-    var search = Search { lines: [rows, columns], pieces, taken, tries_left: tries }
-    outcome = search.run()
+    var search = Search { lines: [rows, columns], pieces, taken, tries_left: 0 }
+    outcome = search.run_with_restarts(tries)
     if outcome is :placed(_) { break }
   }
 
   outcome
 }
 
+// One bad early choice can hide behind millions of later ones. So the search starts again, for a
+// little longer each time, and what it has learned about the strips changes its order.
+fn Search.run_with_restarts(edit self, tries: Int) -> Outcome {
+  var unspent = tries, allowance = 50
+  loop {
+    @tries_left = min(unspent, allowance)
+    unspent -= @tries_left
+    outcome = @run()
+    if outcome is not :gave_up or unspent == 0 { return outcome }
+    allowance += allowance / 4
+  }
+}
+
+// Unless it places every piece, this leaves the pieces and lines where they were.
 fn Search.run(edit self) -> Outcome {
   (index, direction, slots) = @tightest_step() else return :placed(
     @pieces.map(piece => piece.corner() else panic("every piece has its slots"))
   )
 
   axis = Int(direction)
+  if slots.is_empty() { @pieces[index].strips[axis].weight += 1 }
   before = copy @lines[axis]
   for slot in slots {
     @lines[axis].settle(@pieces[index].strips[axis], slot)
@@ -68,27 +84,30 @@ fn Search.run(edit self) -> Outcome {
     if first_square is some(square) { @taken.add(square) }
 
     outcome = @run()
-    if outcome is not :impossible { return outcome }
-    if @tries_left <= 0 { return :gave_up }
-    @tries_left -= 1
+    if outcome is :placed(_) { return outcome }
 
     if first_square is some(square) { _ = @taken.swap_remove(square) }
     @pieces[index].strips[axis].slot = none
     @lines[axis] = before
+    if outcome is :gave_up or @tries_left <= 0 { return :gave_up }
+    @tries_left -= 1
   }
 
   :impossible
 }
 
-// Returns the piece and direction that have the fewest slots left, with those slots, nearest the
-// middle first. Returns none when every piece is placed.
+// Returns the piece and direction that have the fewest slots left for their weight, with those
+// slots, nearest the middle first. Returns none when every piece is placed.
 fn Search.tightest_step(self) -> (Int, Direction, List<Slot>)? {
-  var tightest: (Int, Direction, List<Slot>)? = none, fewest = Int.max_value()
+  var tightest: (Int, Direction, List<Slot>)? = none, fewest = Int.max_value(), its_weight = 1
   for index, piece in @pieces {
     for direction in Direction.all {
       if piece.strips[Int(direction)].slot is not none { continue }
-      var slots = @open_slots(piece, direction, fewest)
-      if slots.size < fewest {
+      weight = piece.strips[Int(direction)].weight
+      enough = if tightest is none { fewest } else { (fewest * weight).ceil_div(its_weight) }
+      var slots = @open_slots(piece, direction, enough)
+      if slots.size < enough {
+        its_weight = weight
         fewest = slots.size
         middle = @middle_slot(piece, direction)
         slots.sort_by(slot => ((slot.offset - middle.offset).abs(), slot.flipped != middle.flipped))

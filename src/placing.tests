@@ -1,5 +1,6 @@
+import ./catalog { catalog }
 import ./forced { deduce }
-import ./helpers { Motif }
+import ./helpers { Motif, random_pattern }
 import ./sketch
 
 fn placed(width: Int, height: Int, motifs: [Motif], tries: Int = 10_000) -> Outcome {
@@ -20,7 +21,7 @@ test "one shape may lie inside another" {
 }
 
 test "each copy of a shape needs a place of its own" {
-  expect placed(3, 1, [:dot, :dot]) == :placed([at(0, 0), at(0, 2)])
+  expect placed(3, 1, [:dot, :dot]) is :placed(corners) and corners.sorted() == [at(0, 0), at(0, 2)]
   expect placed(2, 2, [:dot, :dot]) == :impossible
   expect placed(7, 7, List.filled(4, Motif.cross)) is :placed(_)
   expect placed(9, 9, List.filled(25, Motif.dot)) is :placed(_)
@@ -32,4 +33,14 @@ test "shapes that need the same lines differently can't be placed" {
 
 test "running out of tries is not taken for a conflict" {
   expect placed(5, 5, List.filled(10, Motif.dot), tries: 5) == :gave_up
+}
+
+// These are tight fits, which take restarts, and the pattern they came from shows that there's one.
+test "one of each shape from a pattern can be placed again on a patch of its size" {
+  patch = Patch { width: 30, height: 25 }
+  sketches = catalog(random_pattern(patch, each(0..40))).map(entry => {
+    Sketch { name: none, corner: none, shape: Shape(entry.regions[0].squares) }
+  })
+
+  expect place(patch, deduce([]), sketches, 100_000) is :placed(_)
 }
