@@ -1,5 +1,5 @@
 // Finds the regions that a pattern's stitches enclose, and groups them by shape.
-import ./pattern { Pattern }
+import ./pattern { Patch, Pattern }
 import ./shape { Shape, Square }
 
 // Squares that are joined through gaps, with no gap that leads off the patch. They're in reading
@@ -27,11 +27,12 @@ pub fn catalog(pattern: Pattern) -> List<Entry> {
 }
 
 fn regions(pattern: Pattern) -> List<Region> {
-  var seen = List.filled(pattern.patch.height, List.filled(pattern.patch.width, false))
+  // This is one block, so that a patch too large for memory fails at once.
+  var seen = List.filled(pattern.patch.height * pattern.patch.width, false)
   var found = List<Region>()
   for row in 0..pattern.patch.height {
     for column in 0..pattern.patch.width {
-      if not seen[row][column]
+      if not seen[row * pattern.patch.width + column]
           and flood(pattern, Square { row, column }, edit seen) is some(region) {
         found.push(region)
       }
@@ -42,16 +43,17 @@ fn regions(pattern: Pattern) -> List<Region> {
 }
 
 // Marks every square that's joined to this one, and returns them if they're enclosed.
-fn flood(pattern: Pattern, first: Square, edit seen: [List<Bool>]) -> Region? {
+fn flood(pattern: Pattern, first: Square, edit seen: [Bool]) -> Region? {
+  Patch { width, height } = pattern.patch
   var squares: List<Square> = [first], visited = 0, leaks = false
-  seen[first.row][first.column] = true
+  seen[first.row * width + first.column] = true
   while visited < squares.size {
     for (next, edge) in squares[visited].sides() {
       if pattern.has_stitch(edge) { continue }
-      if not (0 <= next.row < pattern.patch.height and 0 <= next.column < pattern.patch.width) {
+      if not (0 <= next.row < height and 0 <= next.column < width) {
         leaks = true
-      } else if not seen[next.row][next.column] {
-        seen[next.row][next.column] = true
+      } else if not seen[next.row * width + next.column] {
+        seen[next.row * width + next.column] = true
         squares.push(next)
       }
     }

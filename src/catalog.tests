@@ -1,5 +1,5 @@
 import ./helpers { pattern_of, random_pattern }
-import ./pattern { Patch, Start }
+import ./pattern { Start }
 
 fn listed(pattern: Pattern) -> List<(Text, Int)> {
   catalog(pattern).map(entry => (entry.shape.drawing().join("/"), entry.regions.size))
