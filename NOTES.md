@@ -8,6 +8,11 @@
   that crosses it has a stitch on one side and a gap on the other. So on an even side the mirror runs
   through the squares just left of (or above) the middle, and the last line has no partner.
 - **May a sketch be turned to make it fit?** Taken as no: it appears the way up that it was drawn.
+- **How long may the search for places take?** Packing shapes is a hard problem, and a dozen large
+  sketches on a tight patch can take too long to settle. So the command gives up after `--tries` dead
+  ends. It says that it gave up, with an exit code of its own, and doesn't call that a conflict.
+- **Which line is blamed when sketches have no places?** They may disagree on a different line in
+  each arrangement. The message says that none fits, and gives the conflict in one of them.
 
 ## Rules that must always hold
 1. Every row and column alternates stitch and gap, from one end to the other.
@@ -18,3 +23,18 @@
 5. The catalog counts each enclosed region once. Turned and mirrored copies share an entry, and
    different shapes never do.
 6. The guide draws exactly the stitches and the regions of the pattern that it lists.
+
+## Other rules
+- A sketch asks for its outline. That outline decides the stitches inside it, so a solid drawing may
+  come out with other shapes nested in it. A hole that's drawn has to be one of those.
+- A sketch is one piece, joined through the sides of its squares.
+- Each sketch with no place gets a closed shape of its own, which may be nested in another. Two
+  sketches that are given the same place may share one.
+- Places are tried from the middle outward. Those that mirror both ways come first, then left to
+  right, then top to bottom. Each of these searches has its own `--tries`.
+- A region's size leaves out the regions inside it, which are counted separately.
+- If nothing is forced in one direction, its lines are filled as by `--seed 0`.
+- In a heading, the last word `at` begins the place, so a name that has that word needs a place too.
+- A refusal leaves an earlier guide as it was, and the guide is never saved over the sketches.
+- A side can be up to 16,777,216 squares, which is only what the arithmetic holds. Memory runs out
+  first, at about 75 bytes a square.

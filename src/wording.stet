@@ -27,7 +27,7 @@ pub fn entry_letters(index: Size) -> Text {
 expect [0, 25, 26, 27, 701, 702].map(index => entry_letters(index)).join(" ") == "A Z AA AB ZZ AAA"
 
 pub fn entry_count(entry: Entry, index: Size) -> Text {
-  "{entry_letters(index)} × {entry.regions.size}"
+  "{entry_letters(index)} × {entry.regions.size.with_commas()}"
 }
 
 pub fn entry_size(entry: Entry) -> Text {

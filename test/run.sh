@@ -18,8 +18,28 @@ expect_text() {
   grep -qF -- "$2" "$1" || { echo "expected '$2' in $1, but got: $(cat "$1")"; exit 1; }
 }
 
-expect_exit 0 "$PROGRAM" 11x11 --rows 0110 --columns 0110 -o guide.svg
+garden=$(dirname "$0")/../examples/garden.txt
+
+# The examples in README.md.
+expect_exit 0 "$PROGRAM" 33x23 "$garden" -o guide.svg
+expect_text out 'sketch 1 (persimmon) is shape A, at row 8, column 13'
 expect_text guide.svg '</svg>'
+
+expect_exit 0 "$PROGRAM" 45x35 --seed 5 -o guide.svg
+expect_exit 0 "$PROGRAM" 23x23 --rows 0110 --columns 0110
+expect_text out 'A × 36'
+
+expect_exit 1 "$PROGRAM" 9x9 "$garden"
+expect_text err 'conflict on '
+
+# A patch of a million squares. If every line starts with a stitch, it has 501 * 501 closed ones.
+expect_exit 0 "$PROGRAM" 1001x1001 --rows 1 --columns 1 -o guide.svg
+expect_text out '251,001 closed shapes of 1 kind'
+expect_exit 0 "$PROGRAM" 1001x1001 "$garden" --seed 1 -o guide.svg
+expect_text out 'sketch 3 (cross) is shape '
+
+expect_exit 2 "$PROGRAM" 9x9 missing
+expect_text err 'no such file or folder'
 
 expect_exit 0 "$PROGRAM" --help
 expect_text out usage
