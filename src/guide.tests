@@ -1,8 +1,10 @@
 // These read the picture back, and compare it with what it should show.
 import ./catalog { catalog }
+import ./forced { Demand }
 import ./helpers { Motif }
 import ./pattern { Patch }
 import ./plan { Request }
+import ./shape { Shape }
 import ./sketch
 
 // Returns the value that follows each `opening`.
@@ -15,6 +17,18 @@ fn moves(path: Str) -> List<(Int, Int, Int, Bool)> {
   path.split('M').filter(move => not move.is_empty()).map(move => {
     numbers = move.split_in(ascii_set(" hvz")).filter_map(part => part.to_int())
     (numbers[0], numbers[1], numbers[2], move.has('h'))
+  })
+}
+
+// Returns the squares that a path fills.
+fn filled(path: Str) -> List<Square> {
+  for move in path.split('M').list()[1..] {
+    length = moves(move)[0].2
+    expect move.ends_with("h{length}v1h-{length}z")
+  }
+
+  moves(path).flat_map(((x, y, length, _)) => {
+    List.filled_by(length, step => Square { row: y, column: x + step })
   })
 }
 
@@ -47,10 +61,7 @@ test "the chart has every start, stitch and region, and no others" (
   paths = svg.lines().filter(line => line.starts_with("<path class='region'"))
   expect paths.size == entries.size
   for index, entry in entries {
-    shaded = moves(values(paths[index], " d='")[0]).flat_map(((x, y, length, _)) => {
-      List.filled_by(length, step => Square { row: y, column: x + step })
-    })
-
+    shaded = filled(values(paths[index], " d='")[0])
     expect shaded == entry.regions.flat_map(region => region.squares)
     expect svg.contains(">{wording.entry_letters(index)} × {entry.regions.size}<")
   }
@@ -64,4 +75,226 @@ test "a sketch is marked and listed, with its name escaped" {
   expect svg.contains("sketch 1 (&lt;b&gt; &amp; co) is shape ")
   expect values(svg, "<g class='").filter(name => name != "letters").join(" ")
     == "free forced forced free free free forced forced"
+}
+
+// An element of the picture, with the text that it begins with.
+data Element { name: Text, attributes: Map<Text, Text>, text: Text, children: List<Element> = [] }
+
+fn read_svg(svg: Str) -> Element {
+  var open = List<Element>()
+  for piece in svg.split('<').list()[1..] {
+    (tag, text) = piece.cut('>')
+    if not tag.starts_with("/") {
+      parts = tag.split_in(ascii_set("'\"")).list()
+      var attributes = Map<Text, Text>()
+      for at in 1..parts.size by 2 {
+        attributes[parts[at - 1].words().list().reversed()[0].trim_suffix("=")] = parts[at]
+      }
+
+      open.push(Element { name: tag.cut(' ').0, attributes, text: text else "" })
+    }
+
+    if tag.starts_with("/") or tag.ends_with("/") {
+      closed = open.pop() else panic("a tag closes nothing")
+      if tag.starts_with("/") { expect tag[1..] == closed.name }
+      if open.is_empty() { return closed }
+      open[open.size - 1].children.push(closed)
+    }
+  }
+
+  panic("the picture is never closed")
+}
+
+fn Element.get(self, attribute: Str) -> Text { @attributes.get(attribute) else "" }
+
+fn Element.number(self, attribute: Str) -> F64 {
+  @get(attribute).to_float() else panic("{attribute} isn't a number")
+}
+
+fn Element.named(self, name: Str) -> List<Element> { @children.filter(child => child.name == name) }
+
+fn Element.of_class(self, class: Str) -> List<Element> {
+  @children.filter(child => child.get("class") == class)
+}
+
+// The numbers in its transform.
+fn Element.placement(self) -> List<F64> {
+  @get("transform").split_in(ascii_set("() ")).filter_map(part => part.to_float())
+}
+
+// A guide that has been read back, with what it was drawn from.
+data Sample { sketches: List<Sketch>, made: Plan, entries: List<Entry>, page: Element }
+
+fn sample(width: Int, height: Int, seed: Int, sketches: Str = "", given: [Demand] = []) -> Sample {
+  patch = Patch { width, height }
+  request = Request { patch, sketches: sketch.parse(sketches), given, seed, tries: 1000 }
+  made = plan.plan(request)
+  entries = catalog(made.pattern)
+  page = read_svg(draw(request.sketches, made, entries))
+  Sample { sketches: request.sketches, made, entries, page }
+}
+
+fn Sample.chart(self) -> Element { @page.named("g")[0] }
+fn Sample.listing(self) -> Element { @page.named("g")[1] }
+
+test "each line has its number and its start mark beside it, in red if it's forced" (
+  width: SmallSide,
+  height: SmallSide,
+  seed: Int,
+) {
+  given = [Line { direction: :row, index: 1 }, Line { direction: :column, index: 0 }]
+  demands = given.map(line => Demand { line, start: :gap, source: :given })
+  drawn = sample(width, height, seed, given: demands)
+  var labeled = List<Line>()
+  for label in drawn.chart().of_class("free") + drawn.chart().of_class("forced") {
+    [number, mark] = label.children else panic("a label is a number and a mark")
+
+    // Only where the mark lies tells a stitcher which line it's for.
+    (x, y) = (mark.number("cx"), mark.number("cy"))
+    expect (-1.0 < x < 0.0) != (-1.0 < y < 0.0)
+    (direction, across, out) = if x < 0.0 { (Direction.row, "y", "x") } else { (:column, "x", "y") }
+    index = mark.get("c{across}").to_int() else panic("a mark lies between two lines")
+    line = Line { direction, index }
+    labeled.push(line)
+
+    expect mark.get("class") == drawn.made.pattern.starts(direction)[index].name
+    expect number.text == "{index + 1}" and number.get("class") == direction.name
+    expect number.get(across) == "{index}" and -2.0 < number.number(out) < -1.0
+    expect (label.get("class") == "forced") == given.has(line)
+  }
+
+  expect labeled.size == width + height + 2 and Set.of(labeled).size == labeled.size
+}
+
+test "a stitch's mark is solid and a gap's is hollow, as the key says" {
+  page = sample(1, 1, 0).page
+  expect page.named("text").any(key => key.text.contains("● starts with a stitch, ○ with a gap"))
+  rules = page.named("style")[0].text.lines()
+  expect rules.has(".stitch \{ fill: currentColor }") and rules.has(".gap \{ fill: none }")
+}
+
+// Returns the edges, as moves, that have one of these squares on just one side.
+fn border(squares: [Square]) -> List<(Int, Int, Int, Bool)> {
+  sides = squares.flat_map(square => {
+    (x, y) = (square.column, square.row)
+    [(x, y, 1, true), (x, y + 1, 1, true), (x, y, 1, false), (x + 1, y, 1, false)]
+  })
+
+  sides.filter(side => sides.count(other => other == side) == 1).sorted()
+}
+
+// Goes from each card to the chart by its letter, as a stitcher does.
+fn Sample.expect_cards_match_chart(self) {
+  cards = @listing().named("g")
+  shadings = @chart().of_class("region")
+  letterings = @chart().of_class("letters")
+  expect cards.size == @entries.size
+    and shadings.size == cards.size
+    and letterings.size == cards.size
+  var names = Set<Text>(), fills = List<Text>()
+  for index, card in cards {
+    [count, size] = card.named("text") else panic("a card has a count and a size")
+    [area, outline] = card.named("g")[0].children else panic("a picture is filled and outlined")
+    name = count.text.cut(' ').0
+    names.add(name)
+    fills.push(area.get("fill"))
+
+    squares = filled(area.get("d"))
+    shape = Shape(squares)
+    regions = @entries[index].regions
+    expect squares == shape.squares and moves(outline.get("d")).sorted() == border(squares)
+    expect regions.all(region => Shape(region.squares).canonical() == shape)
+    expect count.text == "{name} × {regions.size.with_commas()}"
+    expect size.text.starts_with(
+      "{shape.width}x{shape.height}, {squares.size.with_commas()} square"
+    )
+
+    expect shadings[index].get("fill") == area.get("fill")
+    expect filled(shadings[index].get("d")) == regions.flat_map(region => region.squares)
+    letters = letterings[index].children
+    expect letters.size == regions.size
+    for at, letter in letters {
+      (row, column) = (letter.get("y").cut('.').0.to_int(), letter.get("x").cut('.').0.to_int())
+      expect letter.text == name
+      expect regions[at].squares.any(square => row == square.row and column == square.column)
+    }
+  }
+
+  // The shades only repeat once all twelve are used, and the letters never do.
+  expect names.size == cards.size and Set.of(fills.first_items(12)).size == min(cards.size, 12)
+}
+
+// Nothing is cut off by the page, or hidden under something else.
+fn Sample.expect_room(self) {
+  patch = @made.pattern.patch
+  (page_width, page_height) = (@page.number("width"), @page.number("height"))
+  expect @page.get("viewBox") == "0 0 {page_width} {page_height}"
+  [left, top, scale] = @chart().placement() else panic("the chart is moved and scaled")
+  [listing_left, listing_top] = @listing().placement() else panic("the catalog is moved")
+  expect left >= 2.0 * scale and left + F64(patch.width) * scale < page_width
+  expect @page.named("text").all(text => text.number("y") < top - 2.0 * scale)
+  expect top + F64(patch.height) * scale < listing_top < page_height
+
+  var placed = List<(F64, F64)>()
+  for index, card in @listing().named("g") {
+    [x, y] = card.placement() else panic("a card is moved")
+    cloth = card.of_class("cloth")[0]
+    (width, height) = (cloth.number("width"), card.named("text")[1].number("y"))
+    expect listing_left + x + width < page_width and listing_top + y + height < page_height
+    expect placed.all(other => (other.0 - x).abs() > width or (other.1 - y).abs() > height)
+    placed.push((x, y))
+
+    [middle_x, middle_y, zoom, shift_x, shift_y] =
+      card.named("g")[0].placement() else panic("a picture is centered and scaled")
+    shape = @entries[index].shape
+    expect (shift_x * -2.0, shift_y * -2.0) == (F64(shape.width), F64(shape.height))
+    expect (middle_x * 2.0, middle_y * 2.0) == (width, cloth.number("height"))
+    expect 0.0 < zoom * -shift_x < middle_x and zoom * -shift_y < middle_y
+  }
+}
+
+test "each card pictures the regions that have its letter and its shade" (
+  width: SmallSide,
+  height: SmallSide,
+  seed: Int,
+) {
+  drawn = sample(width, height, seed)
+  drawn.expect_cards_match_chart()
+  drawn.expect_room()
+}
+
+test "cards match the chart when the shades and the single letters have run out" {
+  drawn = sample(251, 201, 3)
+  expect drawn.entries.size > 26
+  drawn.expect_cards_match_chart()
+  drawn.expect_room()
+}
+
+test "each sketch is edged where it's said to be, and has the letter that's said" (seed: Int) {
+  motifs = [Motif.tower, :dot, :cross]
+  drawn = sample(21, 15, seed, motifs.map(motif => motif.drawing).join("\n\n"))
+  letters = drawn.chart().of_class("letters").flat_map(group => group.children)
+  notes = drawn.listing().named("text")[1..]
+  expect notes.size == motifs.size
+  var edges = List<(Int, Int, Int, Bool)>()
+  for index, note in notes {
+    ["sketch", number, "is", "shape", name, "at", "row", row, "column", column] =
+      note.text.replace(",", "").words().list() else panic("a note names a shape and a place")
+    (top, left) = (row.to_int() else panic("no row"), column.to_int() else panic("no column"))
+    squares = drawn.sketches[index].shape.squares.map(square => {
+      Square { row: top - 1 + square.row, column: left - 1 + square.column }
+    })
+
+    edges.append(border(squares))
+    expect number == "{index + 1}"
+    expect letters
+        .filter(letter => squares.any(square => {
+          letter.get("x").starts_with("{square.column}.")
+            and letter.get("y").starts_with("{square.row}.")
+        }))
+        .map(letter => letter.text)
+      == [name]
+  }
+
+  expect moves(drawn.chart().of_class("sketched")[0].get("d")).sorted() == edges.sorted()
 }
