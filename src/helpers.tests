@@ -22,7 +22,8 @@ pub fn random_pattern(patch: Patch, seed: Int) -> Pattern {
   Pattern { patch, rows, columns: fill.shuffle(patch.width + 1, edit rng) }
 }
 
-// Shapes that can be stitched.
+// Shapes that can be stitched. The last three are the smallest that differ from their mirror
+// images: left to right, top to bottom, and both ways.
 pub table Motif | drawing: Str {
   dot           | "#"
   cross         | ".#.\n###\n.#."
@@ -30,4 +31,7 @@ pub table Motif | drawing: Str {
   bridge        | ".#.#.\n#####\n.#.#."
   flower        | "..#..\n.###.\n#####\n.###.\n..#.."
   lattice       | ".#.#.\n#####\n.#.#.\n#####\n.#.#."
+  fish          | "..#....\n.###.#.\n#######\n.###.#.\n..#...."
+  bell          | "..#..\n.###.\n..#..\n.###.\n##.##\n.###.\n..#.."
+  kite          | "..#....\n.###.#.\n#######\n.###.#.\n..#....\n.###...\n..#...."
 }

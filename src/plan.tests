@@ -1,5 +1,6 @@
 import ./catalog { catalog }
 import ./helpers { Motif, pattern_of }
+import ./repeat { Repeat }
 import ./sketch
 
 fn request(width: Int, height: Int, text: Str) -> Request {
@@ -53,6 +54,9 @@ type TinySide = Int where 3 <= it <= 5
 data Wish { motif: Motif, corner: (Offset, Offset)? }
 type Wishes = List<Wish> where it.size <= 4
 
+// `rows` and `columns` are as on the command line.
+data Trial { width: Int, height: Int, wishes: List<Wish>, rows: Text = ".", columns: Text = "." }
+
 fn written(wishes: [Wish]) -> Text {
   wishes
     .map(wish => {
@@ -67,71 +71,210 @@ fn written(wishes: [Wish]) -> Text {
     .join("")
 }
 
+fn Trial.request(self) -> Request {
+  asked = request(@width, @height, written(@wishes))
+  given = [(Direction.row, @rows), (Direction.column, @columns)].flat_map(((direction, digits)) => {
+    (Repeat.read(digits) else panic("that's a repeat")).demands(asked.patch, direction)
+  })
+
+  Request { ..asked, given }
+}
+
 // The model tries every pattern, and reads the drawings itself. It shares no code with the search.
+data Need { line: Line, is_stitch: Bool }
+
+fn need(direction: Direction, index: Int, is_stitch: Bool) -> Need {
+  Need { line: Line { direction, index }, is_stitch }
+}
+
 fn is_drawn(lines: [Str], y: Int, x: Int) -> Bool { lines.get(y)?.get(x) == '#' }
 
-fn model_shows(pattern: Pattern, lines: [Str], top: Int, left: Int) -> Bool {
-  if top + lines.size > pattern.patch.height or left + lines[0].size > pattern.patch.width {
-    return false
-  }
-
+// Returns none if the motif would be off the patch.
+fn Trial.needs(self, motif: Motif, top: Int, left: Int) -> List<Need>? {
+  lines = motif.drawing.lines()
+  if not (0 <= top <= @height - lines.size and 0 <= left <= @width - lines[0].size) { return none }
+  var needs = List<Need>()
   for y in 0..=lines.size {
     for x in 0..=lines[0].size {
       here = is_drawn(lines, y, x)
-      row_sewn = (pattern.rows[top + y] == :stitch) == ((left + x) % 2 == 0)
-      column_sewn = (pattern.columns[left + x] == :stitch) == ((top + y) % 2 == 0)
-      if here != is_drawn(lines, y - 1, x) and not row_sewn { return false }
-      if here != is_drawn(lines, y, x - 1) and not column_sewn { return false }
+      if here != is_drawn(lines, y - 1, x) { needs.push(need(:row, top + y, (left + x) % 2 == 0)) }
+      if here != is_drawn(lines, y, x - 1) {
+        needs.push(need(:column, left + x, (top + y) % 2 == 0))
+      }
+    }
+  }
+
+  needs
+}
+
+fn Trial.given(self) -> List<Need> {
+  var needs = List<Need>()
+  for (direction, digits, last) in [
+    (Direction.row, @rows, @height),
+    (Direction.column, @columns, @width),
+  ] {
+    for index, digit in digits.repeat(last + 1).bytes[..last + 1] {
+      if digit != '.' { needs.push(need(direction, index, digit == '1')) }
+    }
+  }
+
+  needs
+}
+
+fn allows(starts: [Start], direction: Direction, needs: [Need]) -> Bool {
+  needs.all(
+    need => need.line.direction != direction
+      or (starts[need.line.index] == :stitch) == need.is_stitch
+  )
+}
+
+// One way to start all the rows, or all the columns. `places` has a set of bits for each wish, with
+// a bit for each square where these starts would let its top left corner go.
+data Half { mirrors: Bool, places: List<u64> }
+
+fn Trial.bit(self, top: Int, left: Int) -> u64 { u64(1) << (top * @width + left) }
+
+// Returns every different half that keeps the given starts.
+fn Trial.halves(self, direction: Direction) -> List<Half> {
+  count = 1 + if direction == :row { @height } else { @width }
+  given = @given()
+  needs = @wishes.map(wish => {
+    List.filled_by(@height * @width, at => @needs(wish.motif, at / @width, at % @width))
+  })
+
+  var halves = Set<Half>()
+  for number in 0..2.pow(count) {
+    starts = List.filled_by(count, index => Start.all[(number >> index) % 2])
+    if not allows(starts, direction, given) { continue }
+    places = needs.map(by_square => {
+      var bits = u64(0)
+      for at, here in by_square {
+        if here is some(needed) and allows(starts, direction, needed) { bits |= u64(1) << at }
+      }
+
+      bits
+    })
+
+    halves.add(Half { mirrors: mirrors(starts), places })
+  }
+
+  halves.keys()
+}
+
+// Each wish with a place is there, and each motif has a spare copy for every wish without one.
+fn Trial.is_granted(self, rows: Half, columns: Half) -> Bool {
+  for index, wish in @wishes {
+    var spare = rows.places[index] & columns.places[index]
+    if wish.corner is some((top, left)) {
+      if spare & @bit(top, left) == 0 { return false }
+    } else {
+      for other in @wishes {
+        if other.motif == wish.motif and other.corner is some((top, left)) {
+          spare &= ~@bit(top, left)
+        }
+      }
+
+      if spare.count_ones() < @wishes.count(other => other == wish) { return false }
     }
   }
 
   true
 }
 
-// Each wish with a place is there, and each motif has a spare copy for every wish without one.
-fn model_grants(pattern: Pattern, wishes: [Wish]) -> Bool {
-  wishes.all(wish => {
-    lines = wish.motif.drawing.lines()
-    if wish.corner is some((top, left)) {
-      model_shows(pattern, lines, top, left)
-    } else {
-      var spare = 0
-      for top in 0..pattern.patch.height {
-        for left in 0..pattern.patch.width {
-          is_spoken_for = wishes.any(
-            other => other.motif == wish.motif
-              and other.corner is some((y, x))
-              and y == top
-              and x == left
-          )
-          if model_shows(pattern, lines, top, left) and not is_spoken_for { spare += 1 }
-        }
-      }
-
-      spare >= wishes.count(other => other == wish)
-    }
-  })
+// Mirroring left to right counts for more than top to bottom.
+fn symmetry(rows_mirror: Bool, columns_mirror: Bool) -> Int {
+  2 * Int(columns_mirror) + Int(rows_mirror)
 }
 
-fn expect_model(width: Int, height: Int, wishes: [Wish]) {
-  var possible = false, can_mirror = false
-  for rows in 0..2.pow(height + 1) {
-    for columns in 0..2.pow(width + 1) {
-      pattern = pattern_of(rows.to_radix(2, height + 1), columns.to_radix(2, width + 1))
-      if model_grants(pattern, wishes) {
-        possible = true
-        if mirrors(pattern.rows) and mirrors(pattern.columns) { can_mirror = true }
+// Returns none if no pattern grants the wishes.
+fn Trial.best_symmetry(self) -> Int? {
+  var best: Int? = none
+  all_columns = @halves(:column)
+  for rows in @halves(:row) {
+    for columns in all_columns {
+      if @is_granted(rows, columns) {
+        best = max(best else 0, symmetry(rows.mirrors, columns.mirrors))
       }
     }
   }
 
-  made = plan(request(width, height, written(wishes))) catch Refusal(refusal) {
-    expect not possible and refusal is not :gave_up
+  best
+}
+
+// Returns what a wish needs at this corner, which has to be one that it may have.
+fn Trial.needs_at(self, index: Int, corner: Square) -> List<Need> {
+  wish = @wishes[index]
+  if wish.corner is some((top, left)) { expect corner == Square { row: top, column: left } }
+  @needs(wish.motif, corner.row, corner.column) else panic("that's off the patch")
+}
+
+fn Trial.expect_real(self, disagreement: Disagreement, has_places: Bool) {
+  Disagreement { first, second } = disagreement
+  expect first.line == second.line and first.start != second.start
+  for demand in [first, second] {
+    needs = match demand.source {
+      :given => @given()
+      :sketch(index, corner) => {
+        expect not has_places or @wishes[index].corner is not none
+        @needs_at(index, corner)
+      }
+    }
+
+    expect needs.has(Need { line: demand.line, is_stitch: demand.start == :stitch })
+  }
+}
+
+fn Trial.expect_refusal(self, refusal: Refusal) {
+  match refusal {
+    :conflict(disagreement) => @expect_real(disagreement, has_places: true)
+    :conflict_anywhere(disagreement) => @expect_real(disagreement, has_places: false)
+    :off_patch(index) => {
+      (top, left) = @wishes[index].corner else (0, 0)
+      expect @needs(@wishes[index].motif, top, left) is none
+    }
+    :no_room(index) => {
+      lines = @wishes[index].motif.drawing.lines()
+      places = (@height - lines.size + 1) * (@width - lines[0].size + 1)
+      expect @wishes[index].corner is none and places < @wishes.size
+    }
+    :unstitchable(_, _) | :gave_up =>
+      panic("every motif can be stitched, and there are tries to spare")
+  }
+}
+
+fn Trial.expect_plan(self, made: Plan) {
+  var needs = @given(), places = List<(Motif, Square)>()
+  for index, wish in @wishes {
+    needs.append(@needs_at(index, made.corners[index]))
+    places.push((wish.motif, made.corners[index]))
+  }
+
+  for index, wish in @wishes {
+    expect wish.corner is not none or places.count(place => place == places[index]) == 1
+  }
+
+  for direction in Direction.all {
+    starts = made.pattern.starts(direction)
+    expect allows(starts, direction, needs)
+    images = starts[..starts.size / 2 * 2].reversed()
+    for index, start in starts {
+      line = Line { direction, index }
+      expect made.forced.has(line) == needs.any(need => need.line == line)
+      expect made.forced.has(line) or (images.get(index) else start) == start
+    }
+  }
+}
+
+fn Trial.expect_model(self) {
+  best = @best_symmetry()
+  made = plan(@request()) catch Refusal(refusal) {
+    expect best is none
+    @expect_refusal(refusal)
     return
   }
 
-  expect model_grants(made.pattern, wishes)
-  expect (mirrors(made.pattern.rows) and mirrors(made.pattern.columns)) == can_mirror
+  @expect_plan(made)
+  expect best == symmetry(mirrors(made.pattern.rows), mirrors(made.pattern.columns))
 }
 
 test "sketches are refused only if no pattern has them, and mirror if any does" (
@@ -139,15 +282,51 @@ test "sketches are refused only if no pattern has them, and mirror if any does" 
   height: TinySide,
   wishes: Wishes,
 ) {
-  expect_model(width, height, wishes)
+  Trial { width, height, wishes }.expect_model()
 }
 
-test "every pair of motifs on a 7x5 patch matches the model" {
+test "every pair of motifs on a 7x5 patch, a 7x9 one and a 9x7 one matches the model" {
   set_time_limit(120s)
-  expect_model(7, 5, [
-    Wish { motif: each(Motif.all), corner: none },
-    Wish { motif: each(Motif.all), corner: none },
-  ])
+  (width, height) = each((7, 5), (7, 9), (9, 7))
+  wishes = [each(Motif.all), each(Motif.all)].map(motif => Wish { motif, corner: none })
+  Trial { width, height, wishes }.expect_model()
+}
+
+// Most of these can nearly be stitched, since the motifs fit and few starts are given.
+fn random_trial(seed: Int) -> Trial {
+  var rng = random.new(seed)
+  (width, height) = (1 + rng.below(8), 1 + rng.below(8))
+  (wide, high) = if rng.below(2) == 0 { (width, height) } else { (7 + width % 2, 7 + height % 2) }
+  fitting = Motif.all.filter(motif => {
+    motif.drawing.lines().size <= high and motif.drawing.lines()[0].size <= wide
+  })
+
+  var wishes = List<Wish>()
+  for _ in 0..=rng.below(3) {
+    motif = fitting[rng.below(fitting.size)]
+    if rng.below(4) == 0 {
+      wishes.push(Wish {
+        motif,
+        corner: (Offset(rng.below(min(high, 3))), Offset(rng.below(min(wide, 3)))),
+      })
+    } else {
+      wishes.grow_by(if motif is :dot | :cross { 1 + rng.below(4) } else { 1 }, Wish {
+        motif,
+        corner: none,
+      })
+    }
+  }
+
+  given = List.filled_by(2, _ => {
+    List.filled_by(1 + rng.below(9), _ => ["0", "1"].get(rng.below(12)) else ".").join("")
+  })
+
+  Trial { width: wide, height: high, wishes, rows: given[0], columns: given[1] }
+}
+
+test "lopsided motifs, repeated ones and given starts match the model" {
+  set_time_limit(120s)
+  random_trial(each(0..600)).expect_model()
 }
 
 type RoomySide = Int where 20 <= it <= 31
