@@ -20,14 +20,28 @@ type Slot { offset: Int, flipped: Bool }
 // `weight` grows each time that the strip is left with no slot.
 type Strip { starts: List<Start>, slot: Slot?, weight: Int = 1 }
 
-// The strips here, and the lines in a Search, are indexed by their Direction.
-type Piece { shape: Shape, strips: List<Strip> }
+// The strips here, and the lines in a Search, are indexed by their Direction. `kind` is the
+// position of the first piece that has this shape.
+type Piece { shape: Shape, kind: Size, strips: List<Strip> }
+
+// A piece's choice of a slot, when its other strip has the slot `crossing`.
+type Step { kind: Size, direction: Direction, crossing: Slot? }
+
+// A choice that was searched in full, and led nowhere. Pieces of one shape can trade places, so it
+// would lead nowhere for the others too. Without these, ten copies are tried in 10! orders.
+type DeadEnd { step: Step, slot: Slot }
 
 // While `mirrored` is true, each line starts as its mirror image does.
 type Lines { starts: List<Start?>, mirrored: Bool }
 
 // `taken` has the first square of each piece that has both of its slots.
-type Search { lines: List<Lines>, pieces: List<Piece>, taken: Set<Square>, tries_left: Int }
+type Search {
+  lines: List<Lines>,
+  pieces: List<Piece>,
+  taken: Set<Square>,
+  dead_ends: List<DeadEnd> = [],
+  tries_left: Int = 0,
+}
 
 // Places each sketch that has no place yet, as near the middle as it can, and as a shape of its
 // own. Each sketch has to agree with itself, and `forced` has to include those that have a place.
@@ -35,7 +49,13 @@ type Search { lines: List<Lines>, pieces: List<Piece>, taken: Set<Square>, tries
 // It looks first for places that let the whole pattern mirror, and then settles for less. Each of
 // those searches gives up after `tries` dead ends, since some would otherwise run for years.
 pub fn place(patch: Patch, forced: Forced, sketches: [Sketch], tries: Int) -> Outcome {
-  pieces = sketches.map(sketch => Piece(sketch))
+  pieces = List.filled_by(sketches.size, index => {
+    Piece(
+      sketches[index],
+      sketches.find_where(other => other.shape == sketches[index].shape) else index,
+    )
+  })
+
   taken = Set.of(pieces.filter_map(piece => piece.first_square()))
   var outcome = Outcome.impossible
   for (rows_mirror, columns_mirror) in [
@@ -47,7 +67,7 @@ pub fn place(patch: Patch, forced: Forced, sketches: [Sketch], tries: Int) -> Ou
     rows = Lines.of(forced.starts(:row, patch.line_count(:row)), rows_mirror) else continue
     columns =
       Lines.of(forced.starts(:column, patch.line_count(:column)), columns_mirror) else continue
-    var search = Search { lines: [rows, columns], pieces, taken, tries_left: 0 }
+    var search = Search { lines: [rows, columns], pieces, taken }
     outcome = search.run_with_restarts(tries)
     if outcome is :placed(_) { break }
   }
@@ -62,6 +82,7 @@ fn Search.run_with_restarts(edit self, tries: Int) -> Outcome {
   loop {
     @tries_left = min(unspent, allowance)
     unspent -= @tries_left
+    @dead_ends.clear()
     outcome = @run()
     if outcome is not :gave_up or unspent == 0 { return outcome }
     allowance += allowance / 4
@@ -83,14 +104,18 @@ fn Search.run(edit self) -> Outcome {
     first_square = @pieces[index].first_square()
     if first_square is some(square) { @taken.add(square) }
 
+    known = @dead_ends.size
     outcome = @run()
     if outcome is :placed(_) { return outcome }
 
+    // The dead ends that were found below may depend on this slot.
+    @dead_ends.truncate(known)
     if first_square is some(square) { _ = @taken.swap_remove(square) }
     @pieces[index].strips[axis].slot = none
     @lines[axis] = before
     if outcome is :gave_up or @tries_left <= 0 { return :gave_up }
     @tries_left -= 1
+    @dead_ends.push(DeadEnd { step: @pieces[index].step(direction), slot })
   }
 
   :impossible
@@ -100,10 +125,21 @@ fn Search.run(edit self) -> Outcome {
 // slots, nearest the middle first. Returns none when every piece is placed.
 fn Search.tightest_step(self) -> (Int, Direction, List<Slot>)? {
   var tightest: (Int, Direction, List<Slot>)? = none, fewest = Int.max_value(), its_weight = 1
+  var weighed = List<(Step, Int)>()
   for index, piece in @pieces {
     for direction in Direction.all {
       if piece.strips[Int(direction)].slot is not none { continue }
       weight = piece.strips[Int(direction)].weight
+
+      // Copies of a shape that face the same step have the same slots, so only a heavier one can
+      // win.
+      step = piece.step(direction)
+      if piece.kind != index and weighed.any(other => other.0 == step and other.1 >= weight) {
+        continue
+      }
+
+      weighed.push((step, weight))
+
       enough = if tightest is none { fewest } else { (fewest * weight).ceil_div(its_weight) }
       var slots = @open_slots(piece, direction, enough)
       if slots.size < enough {
@@ -132,12 +168,15 @@ fn Search.middle_slot(self, piece: Piece, direction: Direction) -> Slot {
 fn Search.open_slots(self, piece: Piece, direction: Direction, enough: Int) -> List<Slot> {
   lines = @lines[Int(direction)]
   strip = piece.strips[Int(direction)]
+  step = piece.step(direction)
   var slots = List<Slot>()
   for offset in 0..=lines.starts.size - strip.starts.size {
     if slots.size >= enough { break }
     for flipped in [false, true] {
       slot = Slot { offset, flipped }
-      if @suits_crossing_slot(piece, direction, slot) and lines.admits(strip, slot) {
+      if @suits_crossing_slot(piece, direction, slot)
+          and lines.admits(strip, slot)
+          and not @dead_ends.has(DeadEnd { step, slot }) {
         slots.push(slot)
       }
     }
@@ -161,7 +200,7 @@ fn Search.suits_crossing_slot(self, piece: Piece, direction: Direction, slot: Sl
 
 fn is_odd(number: Int) -> Bool { number % 2 == 1 }
 
-fn Piece.new(sketch: Sketch) -> Piece {
+fn Piece.new(sketch: Sketch, kind: Size) -> Piece {
   shape = sketch.shape
 
   // A closed outline has a stitch on every line that it touches, so each of these is overwritten.
@@ -178,7 +217,11 @@ fn Piece.new(sketch: Sketch) -> Piece {
     strips[Int(Direction.column)].slot = Slot { offset: corner.column, flipped: is_odd(corner.row) }
   }
 
-  Piece { shape, strips }
+  Piece { shape, kind, strips }
+}
+
+fn Piece.step(self, direction: Direction) -> Step {
+  Step { kind: @kind, direction, crossing: @strips[Int(direction.crossing())].slot }
 }
 
 fn Piece.corner(self) -> Square? {

@@ -35,6 +35,11 @@ test "running out of tries is not taken for a conflict" {
   expect placed(5, 5, List.filled(10, Motif.dot), tries: 5) == :gave_up
 }
 
+test "copies of a shape aren't tried in every order" {
+  expect placed(13, 13, List.filled(10, Motif.cross), tries: 100_000) is :placed(_)
+  expect placed(5, 5, List.filled(10, Motif.dot), tries: 100_000) == :impossible
+}
+
 // These are tight fits, which take restarts, and the pattern they came from shows that there's one.
 test "one of each shape from a pattern can be placed again on a patch of its size" {
   patch = Patch { width: 30, height: 25 }

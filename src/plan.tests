@@ -292,6 +292,20 @@ test "every pair of motifs on a 7x5 patch, a 7x9 one and a 9x7 one matches the m
   Trial { width, height, wishes }.expect_model()
 }
 
+test "a patch takes as many copies as the model says, and no more" {
+  set_time_limit(120s)
+  (motif, width, height) = each((Motif.dot, 5, 4), (Motif.cross, 9, 7), (Motif.tower, 8, 8))
+  pinned = List.filled(each(0, 1), Wish { motif, corner: (1, 1) })
+  wishes = List.filled(each(1..=8), Wish { motif, corner: none }) + pinned
+  Trial { width, height, wishes }.expect_model()
+}
+
+test "ten flowers on 21x21 mirror both ways" {
+  flowers = request(21, 21, "{Motif.flower.drawing}\n\n".repeat(10))
+  pattern = plan(Request { ..flowers, tries: 100_000 }).pattern
+  expect mirrors(pattern.rows) and mirrors(pattern.columns)
+}
+
 // Most of these can nearly be stitched, since the motifs fit and few starts are given.
 fn random_trial(seed: Int) -> Trial {
   var rng = random.new(seed)
