@@ -31,7 +31,9 @@
 - Each sketch with no place gets a closed shape of its own, which may be nested in another. Two
   sketches that are given the same place may share one.
 - Places are tried from the middle outward. Those that mirror both ways come first, then left to
-  right, then top to bottom. Each of these searches has its own `--tries`.
+  right, then top to bottom. Each of these searches has its own `--tries`. If one gives up and a
+  later one finds places that don't mirror both ways, the guide comes with a warning on standard
+  error, and the exit code is 0.
 - A region's size leaves out the regions inside it, which are counted separately.
 - If nothing is forced in one direction, its lines are filled as by `--seed 0`.
 - In a heading, the last word `at` begins the place, so a name that has that word needs a place too.

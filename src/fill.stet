@@ -13,6 +13,10 @@ pub fn mirror(index: Int, count: Size) -> Size? {
   Size.of(count - count % 2 - 1 - index)
 }
 
+pub fn is_mirrored(starts: [Start]) -> Bool {
+  every index, start in starts { start == starts[mirror(index, starts.size) else index] }
+}
+
 // Gives each free line its mirror image's start. Where both are free, they take the start that's
 // proposed for the first of them.
 pub fn complete(forced: [Start?], proposed: [Start]) -> List<Start> {

@@ -77,6 +77,10 @@ fn run(options: Options) {
   if options.out is not none {
     io.write_stdout(summary.describe(request.sketches, made, entries))
   }
+
+  if made.gave_up_on_mirror {
+    io.print_error("onestitch: {wording.mirror_warning(request)}")
+  }
 }
 
 fn main() -> u8 {

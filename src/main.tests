@@ -93,6 +93,21 @@ test "giving up has its own exit code" with scenarios {
   )
 }
 
+test "settling for less symmetry comes with a warning, if more tries might help" with scenarios {
+  with_tool(() => {
+    write_file("in", "{Motif.flower.drawing}\n\n".repeat(2))
+    hurried = run_command("11x11 in --tries 5")
+    expect hurried.exit_code == 0 and hurried.stdout.ends_with("</svg>\n")
+    expect hurried.stderr
+      == "onestitch: gave up on mirroring after 5 tries, though a more symmetric pattern may exist; give some sketches a place, use a larger patch or raise --tries\n"
+    expect run_command("11x11 in").stderr == ""
+
+    write_file("in", Motif.fish.drawing)
+    lopsided = run_command("7x5 in")
+    expect lopsided.exit_code == 0 and lopsided.stderr == ""
+  })
+}
+
 test "a mistake in the file is reported with its line" with scenarios {
   expect_stop("9x9", "#\n\nlonely", 2, "in:3: this sketch has no # in it")
 }

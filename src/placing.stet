@@ -13,6 +13,9 @@ import ./sketch { Sketch }
 // `placed` has the top left corner of each sketch.
 pub type Outcome = placed(List<Square>) | impossible | gave_up
 
+// `gave_up_on_mirror` is true if a search for places that mirror better ran out of tries.
+pub data Placement { outcome: Outcome, gave_up_on_mirror: Bool }
+
 // Where a shape's first row or column goes, and whether the starts that it needs are flipped.
 type Slot { offset: Int, flipped: Bool }
 
@@ -48,7 +51,7 @@ type Search {
 //
 // It looks first for places that let the whole pattern mirror, and then settles for less. Each of
 // those searches gives up after `tries` dead ends, since some would otherwise run for years.
-pub fn place(patch: Patch, forced: Forced, sketches: [Sketch], tries: Int) -> Outcome {
+pub fn place(patch: Patch, forced: Forced, sketches: [Sketch], tries: Int) -> Placement {
   pieces = List.filled_by(sketches.size, index => {
     Piece(
       sketches[index],
@@ -57,7 +60,7 @@ pub fn place(patch: Patch, forced: Forced, sketches: [Sketch], tries: Int) -> Ou
   })
 
   taken = Set.of(pieces.filter_map(piece => piece.first_square()))
-  var outcome = Outcome.impossible
+  var outcome = Outcome.impossible, gave_up_on_mirror = false
   for (rows_mirror, columns_mirror) in [
     (true, true),
     (false, true),
@@ -70,9 +73,10 @@ pub fn place(patch: Patch, forced: Forced, sketches: [Sketch], tries: Int) -> Ou
     var search = Search { lines: [rows, columns], pieces, taken }
     outcome = search.run_with_restarts(tries)
     if outcome is :placed(_) { break }
+    if outcome is :gave_up { gave_up_on_mirror = true }
   }
 
-  outcome
+  Placement { outcome, gave_up_on_mirror }
 }
 
 // One bad early choice can hide behind millions of later ones. So the search starts again, for a

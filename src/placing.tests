@@ -5,7 +5,7 @@ import ./sketch
 
 fn placed(width: Int, height: Int, motifs: [Motif], tries: Int = 10_000) -> Outcome {
   sketches = sketch.parse(motifs.map(motif => motif.drawing).join("\n\n"))
-  place(Patch { width, height }, deduce([]), sketches, tries)
+  place(Patch { width, height }, deduce([]), sketches, tries).outcome
 }
 
 fn at(row: Int, column: Int) -> Square { Square { row, column } }
@@ -47,5 +47,5 @@ test "one of each shape from a pattern can be placed again on a patch of its siz
     Sketch { name: none, corner: none, shape: Shape(entry.regions[0].squares) }
   })
 
-  expect place(patch, deduce([]), sketches, 100_000) is :placed(_)
+  expect place(patch, deduce([]), sketches, 100_000).outcome is :placed(_)
 }

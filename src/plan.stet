@@ -15,8 +15,12 @@ pub data Request {
   tries: Int,
 }
 
-// `corners` has the top left of each sketch.
-pub data Plan { pattern: Pattern, forced: Forced, corners: List<Square> }
+pub data Plan {
+  pattern: Pattern,
+  forced: Forced,
+  corners: List<Square>,    // the top left of each sketch
+  gave_up_on_mirror: Bool,  // Other places might mirror better, but the tries ran out.
+}
 
 // An `index` is a sketch's position in the request.
 pub type Refusal =
@@ -38,8 +42,9 @@ pub fn plan(request: Request) -> Plan {
   }
 
   settled = deduce(fixed) catch e { fail Refusal.conflict(e) }
-  match placing.place(request.patch, settled, request.sketches, request.tries) {
-    :placed(corners) => stitched(request, corners)
+  placement = placing.place(request.patch, settled, request.sketches, request.tries)
+  match placement.outcome {
+    :placed(corners) => stitched(request, corners, placement.gave_up_on_mirror)
     :impossible => fail explain(request, fixed)
     :gave_up => fail Refusal.gave_up
   }
@@ -81,7 +86,7 @@ spec fn free_lines_mirror(pattern: Pattern, forced: Forced) -> Bool {
 }
 
 // Nothing is proved about the search, so this checks the corners that it found.
-fn stitched(request: Request, corners: [Square]) -> Plan {
+fn stitched(request: Request, corners: [Square], gave_up_on_mirror: Bool) -> Plan {
   require corners.size == request.sketches.size
   require every index, sketch in request.sketches {
     (sketch.corner is none or sketch.corner == corners[index])
@@ -95,7 +100,8 @@ fn stitched(request: Request, corners: [Square]) -> Plan {
   forced = deduce(all) catch _ { panic("the search only returns places that agree") }
   pattern = filled(request.patch, forced, request.seed)
   prove every demand in all { meets(pattern, demand) }
-  Plan { pattern, forced, corners }
+  mirrors = fill.is_mirrored(pattern.rows) and fill.is_mirrored(pattern.columns)
+  Plan { pattern, forced, corners, gave_up_on_mirror: gave_up_on_mirror and not mirrors }
 }
 
 fn all_demands(request: Request, corners: [Square]) -> List<Demand> {

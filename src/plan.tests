@@ -275,6 +275,7 @@ fn Trial.expect_model(self) {
 
   @expect_plan(made)
   expect best == symmetry(mirrors(made.pattern.rows), mirrors(made.pattern.columns))
+  expect not made.gave_up_on_mirror
 }
 
 test "sketches are refused only if no pattern has them, and mirror if any does" (
@@ -341,6 +342,26 @@ fn random_trial(seed: Int) -> Trial {
 test "lopsided motifs, repeated ones and given starts match the model" {
   set_time_limit(120s)
   random_trial(each(0..600)).expect_model()
+}
+
+test "with few tries, a plan is the best or says that it may not be, and a refusal is still real" {
+  set_time_limit(120s)
+  trial = random_trial(each(0..300))
+  best = trial.best_symmetry()
+  for tries in [0, 1, 3] {
+    made = plan(Request { ..trial.request(), tries }) catch Refusal(refusal) {
+      if refusal is not :gave_up {
+        expect best is none
+        trial.expect_refusal(refusal)
+      }
+
+      continue
+    }
+
+    trial.expect_plan(made)
+    found = symmetry(mirrors(made.pattern.rows), mirrors(made.pattern.columns))
+    expect if made.gave_up_on_mirror { found < symmetry(true, true) } else { best == found }
+  }
 }
 
 type RoomySide = Int where 20 <= it <= 31

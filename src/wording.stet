@@ -69,6 +69,10 @@ pub fn refusal_message(request: Request, refusal: Refusal) -> Text {
   }
 }
 
+pub fn mirror_warning(request: Request) -> Text {
+  "gave up on mirroring after {request.tries.with_commas()} tries, though a more symmetric pattern may exist; give some sketches a place, use a larger patch or raise --tries"
+}
+
 fn conflict_message(sketches: [Sketch], disagreement: Disagreement) -> Text {
   Disagreement { first, second } = disagreement
   "conflict on {line_name(first.line)}: "
