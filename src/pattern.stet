@@ -93,8 +93,23 @@ pub fn Pattern.starts(self, direction: Direction) -> [Start] {
   }
 }
 
+// The claims' own word for a stitch, which takes numbers of any size.
+pub spec fn Pattern.is_sewn(self, direction: Direction, index: Int, along: Int) -> Bool {
+  (starts, length) = if direction == :row {
+    (@rows, @patch.width)
+  } else {
+    (@columns, @patch.height)
+  }
+
+  0 <= index < starts.size
+    and 0 <= along < length
+    and (starts[index] == :stitch) == (along % 2 == 0)
+}
+
 // There are no stitches off the patch.
 pub fn Pattern.has_stitch(self, edge: Edge) -> Bool {
+  claim result == @is_sewn(edge.line.direction, edge.line.index, edge.along)
+
   @patch.has(edge) and @starts(edge.line.direction)[edge.line.index] == edge.needed_start()
 }
 

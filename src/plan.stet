@@ -32,7 +32,7 @@ pub type Refusal =
   | gave_up
 
 pub fn plan(request: Request) -> Plan {
-  claim if succeeds { honors(result, request) }
+  claim if succeeds { honors(request, result.pattern, result.corners) }
   claim if succeeds { free_lines_mirror(result.pattern, result.forced) }
 
   for index, sketch in request.sketches { check_alone(request.patch, sketch, index) }
@@ -50,17 +50,15 @@ pub fn plan(request: Request) -> Plan {
   }
 }
 
-// The pattern has every start that was given, and every stitch of every sketch's outline, at the
-// place that's reported, which is the sketch's own if it has one.
-spec fn honors(plan: Plan, request: Request) -> Bool {
-  plan.pattern.patch == request.patch
-    and plan.corners.size == request.sketches.size
-    and every demand in request.given { meets(plan.pattern, demand) }
+// The pattern has every start that was given, and every sketch is closed at its corner, which is
+// the sketch's own if it has one.
+spec fn honors(request: Request, pattern: Pattern, corners: [Square]) -> Bool {
+  pattern.patch == request.patch
+    and corners.size == request.sketches.size
+    and every demand in request.given { meets(pattern, demand) }
     and every index, sketch in request.sketches {
-      (sketch.corner is none or sketch.corner == plan.corners[index])
-        and every edge in sketch.shape.outline() {
-          plan.pattern.has_stitch(moved(edge, plan.corners[index]))
-        }
+      (sketch.corner is none or sketch.corner == corners[index])
+        and sketch.shape.is_closed_in(pattern, corners[index])
     }
 }
 
@@ -90,16 +88,22 @@ fn stitched(request: Request, corners: [Square], gave_up_on_mirror: Bool) -> Pla
   require corners.size == request.sketches.size
   require every index, sketch in request.sketches {
     (sketch.corner is none or sketch.corner == corners[index])
-      and is_on_patch(request.patch, sketch.shape, corners[index])
+      and sketch.shape.fits(request.patch, corners[index])
   }
 
-  claim honors(result, request)
+  claim honors(request, result.pattern, result.corners)
   claim free_lines_mirror(result.pattern, result.forced)
 
   all = all_demands(request, corners)
   forced = deduce(all) catch _ { panic("the search only returns places that agree") }
   pattern = filled(request.patch, forced, request.seed)
   prove every demand in all { meets(pattern, demand) }
+  prove every index, sketch in request.sketches {
+    sketch.shape.is_closed_in(pattern, corners[index])
+  } by {
+    met_demands_close(pattern, all, sketch.shape, corners[index])
+  }
+
   mirrors = fill.is_mirrored(pattern.rows) and fill.is_mirrored(pattern.columns)
   Plan { pattern, forced, corners, gave_up_on_mirror: gave_up_on_mirror and not mirrors }
 }
@@ -108,16 +112,12 @@ fn all_demands(request: Request, corners: [Square]) -> List<Demand> {
   require corners.size == request.sketches.size
   claim every demand in request.given { result.has(demand) }
   claim every index, sketch in request.sketches {
-    every edge in sketch.shape.outline() { result.has(demand_for(edge, index, corners[index])) }
+    demands_all(result, sketch.shape, corners[index])
   }
 
   var all = copy request.given
   for index, sketch in request.sketches { all.append(demands(sketch.shape, index, corners[index])) }
   all
-}
-
-fn is_on_patch(patch: Patch, shape: Shape, corner: Square) -> Bool {
-  shape.outline().all(edge => patch.has(moved(edge, corner)))
 }
 
 pub fn moved(edge: Edge, corner: Square) -> Edge {
@@ -128,7 +128,7 @@ pub fn moved(edge: Edge, corner: Square) -> Edge {
 }
 
 fn demands(shape: Shape, index: Int, corner: Square) -> List<Demand> {
-  claim every edge in shape.outline() { result.has(demand_for(edge, index, corner)) }
+  claim demands_all(result, shape, corner)
 
   shape.outline().map(edge => demand_for(edge, index, corner))
 }
@@ -144,9 +144,7 @@ fn check_alone(patch: Patch, sketch: Sketch, index: Int) {
     fail Refusal.unstitchable(index, e.first.line)
   }
 
-  if not is_on_patch(patch, sketch.shape, sketch.corner else origin) {
-    fail Refusal.off_patch(index)
-  }
+  if not sketch.shape.fits(patch, sketch.corner else origin) { fail Refusal.off_patch(index) }
 }
 
 fn filled(patch: Patch, forced: Forced, seed: Int?) -> Pattern {
@@ -205,4 +203,26 @@ fn best_corner(patch: Patch, forced: Forced, taken: Set<Square>, shape: Shape) -
   }
 
   best
+}
+
+// The demand is for a stitch on this edge of a shape whose top left is at `corner`.
+spec fn is_for(demand: Demand, edge: Edge, corner: Square) -> Bool {
+  direction = edge.line.direction
+  demand.line.direction == direction
+    and demand.line.index == edge.line.index + corner.offset(direction)
+    and (demand.start == :stitch) == ((edge.along + corner.offset(direction.crossing())) % 2 == 0)
+}
+
+spec fn demands_all(demands: [Demand], shape: Shape, corner: Square) -> Bool {
+  every edge: Edge {
+    if shape.is_border(edge) {
+      any demand in demands { is_for(demand, edge, corner) }
+    }
+  }
+}
+
+proof fn met_demands_close(pattern: Pattern, demands: [Demand], shape: Shape, corner: Square) {
+  require shape.lies_on(pattern.patch, corner), demands_all(demands, shape, corner)
+  require every demand in demands { meets(pattern, demand) }
+  claim shape.is_closed_in(pattern, corner)
 }

@@ -1,5 +1,5 @@
 // A shape made of squares, apart from where it lies on a patch.
-import ./pattern { Edge }
+import ./pattern { Direction, Edge, Patch, Pattern }
 
 // A square is named by the row above it and the column to its left. Squares sort in reading order.
 pub data Square { row: Int, column: Int }
@@ -12,6 +12,50 @@ pub type Shape {
   pub readonly width: Int,
   pub readonly height: Int,
 } where squares.size > 0
+  claim every square in @squares { 0 <= square.row < @height and 0 <= square.column < @width }
+  claim any square in @squares { square.row == 0 }
+  claim any square in @squares { square.column == 0 }
+  claim any square in @squares { square.row == @height - 1 }
+  claim any square in @squares { square.column == @width - 1 }
+
+pub spec fn covers(squares: [Square], row: Int, column: Int) -> Bool {
+  any square in squares { square.row == row and square.column == column }
+}
+
+// The shape is on just one side of this edge.
+pub spec fn Shape.is_border(self, edge: Edge) -> Bool {
+  (index, along) = (edge.line.index, edge.along)
+  match edge.line.direction {
+    :row => covers(@squares, index - 1, along) != covers(@squares, index, along)
+    :column => covers(@squares, along, index - 1) != covers(@squares, along, index)
+  }
+}
+
+// How many rows, or how many columns, come before the square.
+pub spec fn Square.offset(self, direction: Direction) -> Int {
+  if direction == :row { @row } else { @column }
+}
+
+// With its top left at `corner`, every square of the shape is on the patch.
+pub spec fn Shape.lies_on(self, patch: Patch, corner: Square) -> Bool {
+  every square in @squares {
+    0 <= corner.row + square.row < patch.height and 0 <= corner.column + square.column < patch.width
+  }
+}
+
+// With its top left at `corner`, the shape is on the patch, and is stitched all the way around.
+pub spec fn Shape.is_closed_in(self, pattern: Pattern, corner: Square) -> Bool {
+  @lies_on(pattern.patch, corner) and every edge: Edge {
+    direction = edge.line.direction
+    if @is_border(edge) {
+      pattern.is_sewn(
+        direction,
+        edge.line.index + corner.offset(direction),
+        edge.along + corner.offset(direction.crossing()),
+      )
+    }
+  }
+}
 
 // Returns each neighboring square, with the edge between the two.
 pub fn Square.sides(self) -> [(Square, Edge); 4] {
@@ -25,9 +69,23 @@ pub fn Square.sides(self) -> [(Square, Edge); 4] {
 
 pub fn Shape.new(squares: [Square]) -> Shape {
   require squares.size > 0
+  claim any top: Int, left: Int {
+    (every square in squares {
+      covers(result.squares, square.row - top, square.column - left)
+    })
+      and every square in result.squares { covers(squares, square.row + top, square.column + left) }
+  }
 
   var top = squares[0].row, bottom = top, left = squares[0].column, right = left
-  for square in squares {
+  for at, square in squares {
+    invariant every done in squares[..at] {
+      top <= done.row <= bottom and left <= done.column <= right
+    }
+
+    invariant (any one in squares { one.row == top }) and any one in squares { one.row == bottom }
+    invariant (any one in squares { one.column == left })
+      and any one in squares { one.column == right }
+
     top = min(top, square.row)
     bottom = max(bottom, square.row)
     left = min(left, square.column)
@@ -36,20 +94,35 @@ pub fn Shape.new(squares: [Square]) -> Shape {
 
   var moved = squares.map(square => Square { row: square.row - top, column: square.column - left })
   moved.sort()
+  prove every square in squares { covers(moved, square.row - top, square.column - left) }
+  prove every square in moved { covers(squares, square.row + top, square.column + left) }
   Shape { squares: moved, width: right - left + 1, height: bottom - top + 1 }
 }
 
 // Returns the edges that have the shape on just one side, including those around any holes.
 pub fn Shape.outline(self) -> List<Edge> {
+  claim every edge: Edge { result.has(edge) == @is_border(edge) }
+
   inside = Set.of(@squares)
   var edges = List<Edge>()
-  for square in @squares {
+  for at, square in @squares {
+    invariant every edge in edges { @is_border(edge) }
+    invariant every done in @squares[..at] {
+      every (neighbor, edge) in done.sides() { inside.has(neighbor) or edges.has(edge) }
+    }
+
     for (neighbor, edge) in square.sides() {
       if not inside.has(neighbor) { edges.push(edge) }
     }
   }
 
   edges
+}
+
+pub fn Shape.fits(self, patch: Patch, corner: Square) -> Bool {
+  claim result == @lies_on(patch, corner)
+
+  0 <= corner.row <= patch.height - @height and 0 <= corner.column <= patch.width - @width
 }
 
 // Returns the shape's first square in reading order, when its top left is at `corner`. Loops of
