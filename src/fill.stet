@@ -2,6 +2,14 @@
 import random
 import ./pattern { Edge, Pattern, Start }
 
+// Two of a side's `count` lines are mirror images if they're equally far from the two ends of the
+// part that mirrors, which is all of an odd side, and all but the last square of an even one.
+pub spec fn are_images(first: Int, second: Int, count: Int) -> Bool {
+  squares = count - 1
+  span = if squares % 2 == 1 { squares } else { squares - 1 }
+  0 <= first <= span and span - second == first
+}
+
 // Returns the line that mirrors this one, among `count` lines.
 //
 // A pattern can't mirror about a line, since the lines that cross it have a stitch on one side and
@@ -9,6 +17,7 @@ import ./pattern { Edge, Pattern, Start }
 // it.
 pub fn mirror(index: Int, count: Size) -> Size? {
   require 0 <= index < count
+  claim every other in 0..count { (result == other) == are_images(index, other, count) }
 
   Size.of(count - count % 2 - 1 - index)
 }
@@ -27,8 +36,8 @@ pub fn complete(forced: [Start?], proposed: [Start]) -> List<Start> {
   }
 
   claim every index, start in forced {
-    if start is none and mirror(index, forced.size) is some(image) {
-      result[index] == result[image]
+    every image in 0..forced.size {
+      if start is none and are_images(index, image, forced.size) { result[index] == result[image] }
     }
   }
 

@@ -1,4 +1,6 @@
 // Turns what a stitcher asks for into a pattern, or says why there's none.
+part plan_rules, plan_proofs
+
 import random
 import ./fill
 import ./forced { Demand, Disagreement, Forced, deduce }
@@ -33,6 +35,10 @@ pub type Refusal =
 
 pub fn plan(request: Request) -> Plan {
   claim if succeeds { honors(request, result.pattern, result.corners) }
+  claim if succeeds {
+    forces_what_was_asked(request, result.corners, result.forced)
+  }
+
   claim if succeeds { free_lines_mirror(result.pattern, result.forced) }
 
   for index, sketch in request.sketches { check_alone(request.patch, sketch, index) }
@@ -50,39 +56,6 @@ pub fn plan(request: Request) -> Plan {
   }
 }
 
-// The pattern has every start that was given, and every sketch is closed at its corner, which is
-// the sketch's own if it has one.
-spec fn honors(request: Request, pattern: Pattern, corners: [Square]) -> Bool {
-  pattern.patch == request.patch
-    and corners.size == request.sketches.size
-    and every demand in request.given { meets(pattern, demand) }
-    and every index, sketch in request.sketches {
-      (sketch.corner is none or sketch.corner == corners[index])
-        and sketch.shape.is_closed_in(pattern, corners[index])
-    }
-}
-
-spec fn meets(pattern: Pattern, demand: Demand) -> Bool {
-  starts = pattern.starts(demand.line.direction)
-  if 0 <= demand.line.index < starts.size {
-    starts[demand.line.index] == demand.start
-  } else {
-    true
-  }
-}
-
-spec fn free_lines_mirror(pattern: Pattern, forced: Forced) -> Bool {
-  every direction: Direction {
-    starts = pattern.starts(direction)
-    every index, start in starts {
-      if not forced.has(Line { direction, index })
-          and fill.mirror(index, starts.size) is some(image) {
-        start == starts[image]
-      }
-    }
-  }
-}
-
 // Nothing is proved about the search, so this checks the corners that it found.
 fn stitched(request: Request, corners: [Square], gave_up_on_mirror: Bool) -> Plan {
   require corners.size == request.sketches.size
@@ -92,6 +65,7 @@ fn stitched(request: Request, corners: [Square], gave_up_on_mirror: Bool) -> Pla
   }
 
   claim honors(request, result.pattern, result.corners)
+  claim forces_what_was_asked(request, result.corners, result.forced)
   claim free_lines_mirror(result.pattern, result.forced)
 
   all = all_demands(request, corners)
@@ -111,6 +85,7 @@ fn stitched(request: Request, corners: [Square], gave_up_on_mirror: Bool) -> Pla
 fn all_demands(request: Request, corners: [Square]) -> List<Demand> {
   require corners.size == request.sketches.size
   claim every demand in request.given { result.has(demand) }
+  claim every demand in result { is_asked_of(request, corners, demand.line) }
   claim every index, sketch in request.sketches {
     demands_all(result, sketch.shape, corners[index])
   }
@@ -129,6 +104,9 @@ pub fn moved(edge: Edge, corner: Square) -> Edge {
 
 fn demands(shape: Shape, index: Int, corner: Square) -> List<Demand> {
   claim demands_all(result, shape, corner)
+  claim every demand in result {
+    demand.source == :sketch(index, corner) and needs(shape, corner, demand.line, demand.start)
+  }
 
   shape.outline().map(edge => demand_for(edge, index, corner))
 }
@@ -203,26 +181,4 @@ fn best_corner(patch: Patch, forced: Forced, taken: Set<Square>, shape: Shape) -
   }
 
   best
-}
-
-// The demand is for a stitch on this edge of a shape whose top left is at `corner`.
-spec fn is_for(demand: Demand, edge: Edge, corner: Square) -> Bool {
-  direction = edge.line.direction
-  demand.line.direction == direction
-    and demand.line.index == edge.line.index + corner.offset(direction)
-    and (demand.start == :stitch) == ((edge.along + corner.offset(direction.crossing())) % 2 == 0)
-}
-
-spec fn demands_all(demands: [Demand], shape: Shape, corner: Square) -> Bool {
-  every edge: Edge {
-    if shape.is_border(edge) {
-      any demand in demands { is_for(demand, edge, corner) }
-    }
-  }
-}
-
-proof fn met_demands_close(pattern: Pattern, demands: [Demand], shape: Shape, corner: Square) {
-  require shape.lies_on(pattern.patch, corner), demands_all(demands, shape, corner)
-  require every demand in demands { meets(pattern, demand) }
-  claim shape.is_closed_in(pattern, corner)
 }
