@@ -1,5 +1,5 @@
 // Deduces which starts are forced, from what's demanded of each line.
-import ./pattern { Direction, Edge, Line, Start }
+import ./pattern { Direction, Edge, Line, Patch, Start }
 import ./shape { Square }
 
 // Who wants a line to start a certain way. `index` is a sketch's position in its file, and `corner`
@@ -7,6 +7,11 @@ import ./shape { Square }
 pub type Source = given | sketch(index: Int, corner: Square)
 
 pub data Demand { line: Line, start: Start, source: Source }
+
+// The stitcher made this demand herself, of one of the patch's lines.
+pub fn Demand.is_given_on(self, patch: Patch) -> Bool {
+  @source is :given and 0 <= @line.index < patch.line_count(@line.direction)
+}
 
 pub data Disagreement { first: Demand, second: Demand }
 

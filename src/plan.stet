@@ -15,7 +15,7 @@ pub data Request {
   given: List<Demand> = [],  // starts that the stitcher chose herself
   seed: Int? = none,         // fills the free lines at random, instead of by echo
   tries: Int,
-}
+} where every demand in given { demand.is_given_on(patch) }
 
 pub data Plan {
   pattern: Pattern,
@@ -40,13 +40,10 @@ pub fn plan(request: Request) -> Plan {
   }
 
   claim if succeeds { free_lines_mirror(result.pattern, result.forced) }
+  claim if fails Refusal(refusal) { is_true_of(request, refusal) }
 
   for index, sketch in request.sketches { check_alone(request.patch, sketch, index) }
-  var fixed = copy request.given
-  for index, sketch in request.sketches {
-    if sketch.corner is some(corner) { fixed.append(demands(sketch.shape, index, corner)) }
-  }
-
+  fixed = fixed_demands(request)
   settled = deduce(fixed) catch e { fail Refusal.conflict(e) }
   placement = placing.place(request.patch, settled, request.sketches, request.tries)
   match placement.outcome {
@@ -71,7 +68,7 @@ fn stitched(request: Request, corners: [Square], gave_up_on_mirror: Bool) -> Pla
   all = all_demands(request, corners)
   forced = deduce(all) catch _ { panic("the search only returns places that agree") }
   pattern = filled(request.patch, forced, request.seed)
-  prove every demand in all { meets(pattern, demand) }
+  prove every demand in all { agrees(pattern, demand) }
   prove every index, sketch in request.sketches {
     sketch.shape.is_closed_in(pattern, corners[index])
   } by {
@@ -80,6 +77,19 @@ fn stitched(request: Request, corners: [Square], gave_up_on_mirror: Bool) -> Pla
 
   mirrors = fill.is_mirrored(pattern.rows) and fill.is_mirrored(pattern.columns)
   Plan { pattern, forced, corners, gave_up_on_mirror: gave_up_on_mirror and not mirrors }
+}
+
+// Returns what's demanded wherever the sketches with no place may go.
+fn fixed_demands(request: Request) -> List<Demand> {
+  proved require all_fit(request)
+  claim every demand in result { was_made(request, demand) and is_fixed(request, demand) }
+
+  var fixed = copy request.given
+  for index, sketch in request.sketches {
+    if sketch.corner is some(corner) { fixed.append(demands(sketch.shape, index, corner)) }
+  }
+
+  fixed
 }
 
 fn all_demands(request: Request, corners: [Square]) -> List<Demand> {
@@ -117,6 +127,15 @@ fn demand_for(edge: Edge, index: Int, corner: Square) -> Demand {
 }
 
 fn check_alone(patch: Patch, sketch: Sketch, index: Int) {
+  claim if succeeds { fits_alone(patch, sketch) }
+  claim if fails Refusal(refusal) {
+    match refusal {
+      :unstitchable(named, line) => named == index and disagrees_with_itself(sketch.shape, line)
+      :off_patch(named) => named == index and not fits_alone(patch, sketch)
+      else => false
+    }
+  }
+
   origin = Square { row: 0, column: 0 }
   _ = deduce(demands(sketch.shape, index, origin)) catch e {
     fail Refusal.unstitchable(index, e.first.line)
@@ -129,7 +148,7 @@ fn filled(patch: Patch, forced: Forced, seed: Int?) -> Pattern {
   claim result.patch == patch
   claim free_lines_mirror(result, forced)
   claim every line, demand in forced.by_line {
-    if line == demand.line { meets(result, demand) }
+    if line == demand.line { agrees(result, demand) }
   }
 
   Pattern {
@@ -149,6 +168,9 @@ fn filled_starts(patch: Patch, forced: Forced, direction: Direction, seed: Int?)
 // Finds a line to blame when the sketches can't all be placed. It gives each sketch in turn its
 // best place, until one of them disagrees even there.
 fn explain(request: Request, fixed: [Demand]) -> Refusal {
+  proved require all_fit(request), every demand in fixed { was_made(request, demand) }
+  claim is_true_of(request, result)
+
   var so_far = copy fixed, taken = Set<Square>()
   for sketch in request.sketches {
     if sketch.corner is some(corner) { taken.add(sketch.shape.first_square(corner)) }
@@ -168,6 +190,8 @@ fn explain(request: Request, fixed: [Demand]) -> Refusal {
 
 // Returns the place that isn't taken where the fewest of a shape's stitches are ruled out.
 fn best_corner(patch: Patch, forced: Forced, taken: Set<Square>, shape: Shape) -> Square? {
+  claim if result is some(corner) { shape.lies_on(patch, corner) }
+
   outline = shape.outline()
   var best: Square? = none, fewest = Int.max_value()
   for row in 0..=patch.height - shape.height {

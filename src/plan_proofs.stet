@@ -1,6 +1,15 @@
 // Lemmas for plan's claims, and the terms that only they and its helpers use.
 part of plan
 
+spec fn all_fit(request: Request) -> Bool {
+  every sketch in request.sketches { fits_alone(request.patch, sketch) }
+}
+
+// Lines that are off the patch have no start to disagree with.
+spec fn agrees(pattern: Pattern, demand: Demand) -> Bool {
+  pattern.starts(demand.line.direction).get(demand.line.index) is none or meets(pattern, demand)
+}
+
 spec fn demands_all(demands: [Demand], shape: Shape, corner: Square) -> Bool {
   every edge: Edge {
     if shape.is_border(edge) {
@@ -11,6 +20,6 @@ spec fn demands_all(demands: [Demand], shape: Shape, corner: Square) -> Bool {
 
 proof fn met_demands_close(pattern: Pattern, demands: [Demand], shape: Shape, corner: Square) {
   require shape.lies_on(pattern.patch, corner), demands_all(demands, shape, corner)
-  require every demand in demands { meets(pattern, demand) }
+  require every demand in demands { agrees(pattern, demand) }
   claim shape.is_closed_in(pattern, corner)
 }

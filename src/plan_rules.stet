@@ -16,11 +16,7 @@ spec fn honors(request: Request, pattern: Pattern, corners: [Square]) -> Bool {
 
 spec fn meets(pattern: Pattern, demand: Demand) -> Bool {
   starts = pattern.starts(demand.line.direction)
-  if 0 <= demand.line.index < starts.size {
-    starts[demand.line.index] == demand.start
-  } else {
-    true
-  }
+  0 <= demand.line.index < starts.size and starts[demand.line.index] == demand.start
 }
 
 // With a shape's top left at `corner`, its edge lies on this line, and this start would stitch it.
@@ -59,5 +55,61 @@ spec fn free_lines_mirror(pattern: Pattern, forced: Forced) -> Bool {
         }
       }
     }
+  }
+}
+
+// All that a refusal names is in the request, and is as the refusal says.
+spec fn is_true_of(request: Request, refusal: Refusal) -> Bool {
+  sketches = request.sketches
+  match refusal {
+    :unstitchable(index, line) =>
+      sketches.get(index) is some(sketch) and disagrees_with_itself(sketch.shape, line)
+    :off_patch(index) =>
+      sketches.get(index) is some(sketch) and not fits_alone(request.patch, sketch)
+    :conflict(disagreement) => is_real(request, disagreement)
+      and is_fixed(request, disagreement.first)
+      and is_fixed(request, disagreement.second)
+    :conflict_anywhere(disagreement) => is_real(request, disagreement)
+    :no_room(index) => sketches.get(index) is some(sketch) and sketch.corner is none
+    :gave_up => true
+  }
+}
+
+spec fn disagrees_with_itself(shape: Shape, line: Line) -> Bool {
+  every start: Start { needs(shape, Square { row: 0, column: 0 }, line, start) }
+}
+
+spec fn fits_alone(patch: Patch, sketch: Sketch) -> Bool {
+  if sketch.corner is some(corner) {
+    sketch.shape.lies_on(patch, corner)
+  } else {
+    sketch.shape.width <= patch.width and sketch.shape.height <= patch.height
+  }
+}
+
+spec fn is_real(request: Request, disagreement: Disagreement) -> Bool {
+  Disagreement { first, second } = disagreement
+  first.line == second.line
+    and first.start != second.start
+    and was_made(request, first)
+    and was_made(request, second)
+}
+
+// The start was given, or the sketch that's named needs it, at a place that it may have.
+spec fn was_made(request: Request, demand: Demand) -> Bool {
+  match demand.source {
+    :given => request.given.has(demand)
+    :sketch(index, corner) => request.sketches.get(index) is some(sketch)
+      and (sketch.corner is none or sketch.corner == corner)
+      and sketch.shape.lies_on(request.patch, corner)
+      and needs(sketch.shape, corner, demand.line, demand.start)
+  }
+}
+
+// No choice of places would change this demand.
+spec fn is_fixed(request: Request, demand: Demand) -> Bool {
+  match demand.source {
+    :given => true
+    :sketch(index, _) => request.sketches.get(index) is some(sketch) and sketch.corner is not none
   }
 }

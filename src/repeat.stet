@@ -28,6 +28,16 @@ pub Repeat is FromText {
 }
 
 pub fn Repeat.demands(self, patch: Patch, direction: Direction) -> List<Demand> {
+  claim every demand in result {
+    demand.is_given_on(patch)
+      and demand.line.direction == direction
+      and @starts[demand.line.index % @starts.size] == demand.start
+  }
+
+  claim every index in 0..patch.line_count(direction) {
+    @starts[index % @starts.size] is none or any demand in result { demand.line.index == index }
+  }
+
   var demands = List<Demand>()
   for index in 0..patch.line_count(direction) {
     if @starts[index % @starts.size] is some(start) {
