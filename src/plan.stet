@@ -6,7 +6,7 @@ import ./fill
 import ./forced { Demand, Disagreement, Forced, deduce }
 import ./pattern { Direction, Edge, Line, Patch, Pattern, Start }
 import ./placing
-import ./shape { Shape, Square }
+import ./shape { Shape, Square, start_together }
 import ./sketch { Sketch }
 
 pub data Request {
@@ -41,6 +41,10 @@ pub fn plan(request: Request) -> Plan {
 
   claim if succeeds { free_lines_mirror(result.pattern, result.forced) }
   claim if fails Refusal(refusal) { is_true_of(request, refusal) }
+  claim if fails Refusal(refusal)
+      and refusal is :unstitchable(_, _) | :off_patch(_) | :conflict(_) {
+    is_impossible(request)
+  }
 
   for index, sketch in request.sketches { check_alone(request.patch, sketch, index) }
   fixed = fixed_demands(request)
@@ -61,6 +65,7 @@ fn stitched(request: Request, corners: [Square], gave_up_on_mirror: Bool) -> Pla
       and sketch.shape.fits(request.patch, corners[index])
   }
 
+  require has_own_shapes(request.sketches, corners)
   claim honors(request, result.pattern, result.corners)
   claim forces_what_was_asked(request, result.corners, result.forced)
   claim free_lines_mirror(result.pattern, result.forced)
@@ -77,6 +82,16 @@ fn stitched(request: Request, corners: [Square], gave_up_on_mirror: Bool) -> Pla
 
   mirrors = fill.is_mirrored(pattern.rows) and fill.is_mirrored(pattern.columns)
   Plan { pattern, forced, corners, gave_up_on_mirror: gave_up_on_mirror and not mirrors }
+}
+
+fn has_own_shapes(sketches: [Sketch], corners: [Square]) -> Bool {
+  require corners.size == sketches.size
+
+  firsts =
+    List.filled_by(sketches.size, index => sketches[index].shape.first_square(corners[index]))
+  every index, sketch in sketches {
+    sketch.corner is not none or every at, first in firsts { at == index or first != firsts[index] }
+  }
 }
 
 // Returns what's demanded wherever the sketches with no place may go.

@@ -23,3 +23,12 @@ proof fn met_demands_close(pattern: Pattern, demands: [Demand], shape: Shape, co
   require every demand in demands { agrees(pattern, demand) }
   claim shape.is_closed_in(pattern, corner)
 }
+
+proof fn true_refusal_is_final(request: Request, refusal: Refusal) {
+  about is_true_of(request, refusal)
+
+  require is_true_of(request, refusal),
+    refusal is :unstitchable(_, _) | :off_patch(_) | :conflict(_)
+
+  claim is_impossible(request)
+}

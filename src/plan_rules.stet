@@ -2,8 +2,8 @@
 // so that one slip can't change both.
 part of plan
 
-// The pattern has every start that was given, and every sketch is closed at its corner, which is
-// the sketch's own if it has one.
+// The pattern has every start that was given, and every sketch is closed at its corner. That's the
+// place that it was given, or else one where it's a shape of its own.
 spec fn honors(request: Request, pattern: Pattern, corners: [Square]) -> Bool {
   pattern.patch == request.patch
     and corners.size == request.sketches.size
@@ -11,6 +11,13 @@ spec fn honors(request: Request, pattern: Pattern, corners: [Square]) -> Bool {
     and every index, sketch in request.sketches {
       (sketch.corner is none or sketch.corner == corners[index])
         and sketch.shape.is_closed_in(pattern, corners[index])
+    }
+    and every index, sketch in request.sketches {
+      every at, other in request.sketches {
+        if sketch.corner is none and at != index {
+          not start_together(sketch.shape, corners[index], other.shape, corners[at])
+        }
+      }
     }
 }
 
@@ -56,6 +63,10 @@ spec fn free_lines_mirror(pattern: Pattern, forced: Forced) -> Bool {
       }
     }
   }
+}
+
+spec fn is_impossible(request: Request) -> Bool {
+  every pattern: Pattern, corners: List<Square> { not honors(request, pattern, corners) }
 }
 
 // All that a refusal names is in the request, and is as the refusal says.

@@ -131,6 +131,17 @@ pub fn Shape.first_square(self, corner: Square) -> Square {
   Square { row: corner.row + @squares[0].row, column: corner.column + @squares[0].column }
 }
 
+// The two shapes have the same first square, so they would be one closed shape.
+pub spec fn start_together(
+  shape: Shape,
+  corner: Square,
+  other: Shape,
+  other_corner: Square,
+) -> Bool {
+  corner.row + shape.squares[0].row == other_corner.row + other.squares[0].row
+    and corner.column + shape.squares[0].column == other_corner.column + other.squares[0].column
+}
+
 // Returns the one shape that stands for all of this one's turned and mirrored copies.
 pub fn Shape.canonical(self) -> Shape {
   var best = copy self
