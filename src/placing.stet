@@ -20,12 +20,14 @@ pub data Placement { outcome: Outcome, gave_up_on_mirror: Bool }
 type Slot { offset: Int, flipped: Bool }
 
 // The starts that a shape needs in one direction, when it's in the patch's top left corner.
-// `weight` grows each time that the strip is left with no slot.
-type Strip { starts: List<Start>, slot: Slot?, weight: Int = 1 }
+type Strip { starts: List<Start?> }
 
-// The strips here, and the lines in a Search, are indexed by their Direction. `kind` is the
-// position of the first piece that has this shape.
-type Piece { shape: Shape, kind: Size, strips: List<Strip> }
+// Each pair in this module is indexed by a Direction. `kind` is the position of the first piece
+// that has this shape.
+type Piece { shape: Shape, kind: Size, strips: [Strip; 2] }
+
+// The pieces, and the slots that each has so far.
+type Board { pieces: List<Piece>, slots: List<[Slot?; 2]> }
 
 // A piece's choice of a slot, when its other strip has the slot `crossing`.
 type Step { kind: Size, direction: Direction, crossing: Slot? }
@@ -37,11 +39,11 @@ type DeadEnd { step: Step, slot: Slot }
 // While `mirrored` is true, each line starts as its mirror image does.
 type Lines { starts: List<Start?>, mirrored: Bool }
 
-// `taken` has the first square of each piece that has both of its slots.
 type Search {
-  lines: List<Lines>,
-  pieces: List<Piece>,
-  taken: Set<Square>,
+  board: Board,
+  lines: [Lines; 2],
+  taken: Set<Square>,       // the first square of each piece that has both of its slots
+  weights: List<[Int; 2]>,  // A strip's weight grows each time that it's left with no slot.
   dead_ends: List<DeadEnd> = [],
   tries_left: Int = 0,
 }
@@ -52,14 +54,7 @@ type Search {
 // It looks first for places that let the whole pattern mirror, and then settles for less. Each of
 // those searches gives up after `tries` dead ends, since some would otherwise run for years.
 pub fn place(patch: Patch, forced: Forced, sketches: [Sketch], tries: Int) -> Placement {
-  pieces = List.filled_by(sketches.size, index => {
-    Piece(
-      sketches[index],
-      sketches.find_where(other => other.shape == sketches[index].shape) else index,
-    )
-  })
-
-  taken = Set.of(pieces.filter_map(piece => piece.first_square()))
+  board = Board(sketches)
   var outcome = Outcome.impossible, gave_up_on_mirror = false
   for (rows_mirror, columns_mirror) in [
     (true, true),
@@ -70,13 +65,22 @@ pub fn place(patch: Patch, forced: Forced, sketches: [Sketch], tries: Int) -> Pl
     rows = Lines.of(forced.starts(:row, patch.line_count(:row)), rows_mirror) else continue
     columns =
       Lines.of(forced.starts(:column, patch.line_count(:column)), columns_mirror) else continue
-    var search = Search { lines: [rows, columns], pieces, taken }
+    var search = Search(board, [rows, columns])
     outcome = search.run_with_restarts(tries)
     if outcome is :placed(_) { break }
     if outcome is :gave_up { gave_up_on_mirror = true }
   }
 
   Placement { outcome, gave_up_on_mirror }
+}
+
+fn Search.new(board: Board, lines: [Lines; 2]) -> Search {
+  var taken = Set<Square>()
+  for index in 0..board.pieces.size {
+    if board.first_square(index) is some(square) { taken.add(square) }
+  }
+
+  Search { board, lines, taken, weights: List.filled(board.pieces.size, [1, 1]) }
 }
 
 // One bad early choice can hide behind millions of later ones. So the search starts again, for a
@@ -93,19 +97,22 @@ fn Search.run_with_restarts(edit self, tries: Int) -> Outcome {
   }
 }
 
-// Unless it places every piece, this leaves the pieces and lines where they were.
+// Unless it places every piece, this leaves the board and the lines where they were.
 fn Search.run(edit self) -> Outcome {
   (index, direction, slots) = @tightest_step() else return :placed(
-    @pieces.map(piece => piece.corner() else panic("every piece has its slots"))
+    List.filled_by(
+      @board.pieces.size,
+      at => @board.corner(at) else panic("every piece has its slots"),
+    )
   )
 
   axis = Int(direction)
-  if slots.is_empty() { @pieces[index].strips[axis].weight += 1 }
+  if slots.is_empty() { @weights[index][axis] += 1 }
   before = copy @lines[axis]
   for slot in slots {
-    @lines[axis].settle(@pieces[index].strips[axis], slot)
-    @pieces[index].strips[axis].slot = slot
-    first_square = @pieces[index].first_square()
+    @lines[axis].settle(@board.pieces[index].strips[axis], slot)
+    @board.slots[index][axis] = slot
+    first_square = @board.first_square(index)
     if first_square is some(square) { @taken.add(square) }
 
     known = @dead_ends.size
@@ -115,11 +122,11 @@ fn Search.run(edit self) -> Outcome {
     // The dead ends that were found below may depend on this slot.
     @dead_ends.truncate(known)
     if first_square is some(square) { _ = @taken.swap_remove(square) }
-    @pieces[index].strips[axis].slot = none
+    @board.slots[index][axis] = none
     @lines[axis] = before
     if outcome is :gave_up or @tries_left <= 0 { return :gave_up }
     @tries_left -= 1
-    @dead_ends.push(DeadEnd { step: @pieces[index].step(direction), slot })
+    @dead_ends.push(DeadEnd { step: @board.step(index, direction), slot })
   }
 
   :impossible
@@ -130,14 +137,14 @@ fn Search.run(edit self) -> Outcome {
 fn Search.tightest_step(self) -> (Int, Direction, List<Slot>)? {
   var tightest: (Int, Direction, List<Slot>)? = none, fewest = Int.max_value(), its_weight = 1
   var weighed = List<(Step, Int)>()
-  for index, piece in @pieces {
+  for index, piece in @board.pieces {
     for direction in Direction.all {
-      if piece.strips[Int(direction)].slot is not none { continue }
-      weight = piece.strips[Int(direction)].weight
+      if @board.slots[index][Int(direction)] is not none { continue }
+      weight = @weights[index][Int(direction)]
 
       // Copies of a shape that face the same step have the same slots, so only a heavier one can
       // win.
-      step = piece.step(direction)
+      step = @board.step(index, direction)
       if piece.kind != index and weighed.any(other => other.0 == step and other.1 >= weight) {
         continue
       }
@@ -145,7 +152,7 @@ fn Search.tightest_step(self) -> (Int, Direction, List<Slot>)? {
       weighed.push((step, weight))
 
       enough = if tightest is none { fewest } else { (fewest * weight).ceil_div(its_weight) }
-      var slots = @open_slots(piece, direction, enough)
+      var slots = @open_slots(index, direction, enough)
       if slots.size < enough {
         its_weight = weight
         fewest = slots.size
@@ -169,16 +176,17 @@ fn Search.middle_slot(self, piece: Piece, direction: Direction) -> Slot {
 }
 
 // Stops looking once it has found `enough`.
-fn Search.open_slots(self, piece: Piece, direction: Direction, enough: Int) -> List<Slot> {
+fn Search.open_slots(self, index: Int, direction: Direction, enough: Int) -> List<Slot> {
   lines = @lines[Int(direction)]
+  piece = @board.pieces[index]
   strip = piece.strips[Int(direction)]
-  step = piece.step(direction)
+  step = @board.step(index, direction)
   var slots = List<Slot>()
   for offset in 0..=lines.starts.size - strip.starts.size {
     if slots.size >= enough { break }
     for flipped in [false, true] {
       slot = Slot { offset, flipped }
-      if @suits_crossing_slot(piece, direction, slot)
+      if @suits_crossing_slot(piece, step, slot)
           and lines.admits(strip, slot)
           and not @dead_ends.has(DeadEnd { step, slot }) {
         slots.push(slot)
@@ -190,9 +198,9 @@ fn Search.open_slots(self, piece: Piece, direction: Direction, enough: Int) -> L
 }
 
 // A piece's two slots have to describe one place, which no other piece has.
-fn Search.suits_crossing_slot(self, piece: Piece, direction: Direction, slot: Slot) -> Bool {
-  crossing = piece.strips[Int(direction.crossing())].slot else return true
-  corner = match direction {
+fn Search.suits_crossing_slot(self, piece: Piece, step: Step, slot: Slot) -> Bool {
+  crossing = step.crossing else return true
+  corner = match step.direction {
     :row => Square { row: slot.offset, column: crossing.offset }
     :column => Square { row: crossing.offset, column: slot.offset }
   }
@@ -204,41 +212,55 @@ fn Search.suits_crossing_slot(self, piece: Piece, direction: Direction, slot: Sl
 
 fn is_odd(number: Int) -> Bool { number % 2 == 1 }
 
-fn Piece.new(sketch: Sketch, kind: Size) -> Piece {
-  shape = sketch.shape
-
-  // A closed outline has a stitch on every line that it touches, so each of these is overwritten.
-  var strips = [shape.height, shape.width].map(squares => {
-    Strip { starts: List.filled(squares + 1, Start.gap), slot: none }
+fn Board.new(sketches: [Sketch]) -> Board {
+  pieces = List.filled_by(sketches.size, index => {
+    shape = sketches[index].shape
+    Piece {
+      shape,
+      kind: sketches.find_where(other => other.shape == shape) else index,
+      strips: [Strip(shape, :row), Strip(shape, :column)],
+    }
   })
 
-  for edge in shape.outline() {
-    strips[Int(edge.line.direction)].starts[edge.line.index] = edge.needed_start()
-  }
-
-  if sketch.corner is some(corner) {
-    strips[Int(Direction.row)].slot = Slot { offset: corner.row, flipped: is_odd(corner.column) }
-    strips[Int(Direction.column)].slot = Slot { offset: corner.column, flipped: is_odd(corner.row) }
-  }
-
-  Piece { shape, kind, strips }
+  Board { pieces, slots: sketches.map(sketch => slots_at(sketch.corner)) }
 }
 
-fn Piece.step(self, direction: Direction) -> Step {
-  Step { kind: @kind, direction, crossing: @strips[Int(direction.crossing())].slot }
+fn slots_at(place: Square?) -> [Slot?; 2] {
+  corner = place else return [none, none]
+  [
+    Slot { offset: corner.row, flipped: is_odd(corner.column) },
+    Slot { offset: corner.column, flipped: is_odd(corner.row) },
+  ]
 }
 
-fn Piece.corner(self) -> Square? {
+fn Board.step(self, index: Int, direction: Direction) -> Step {
+  Step { kind: @pieces[index].kind, direction, crossing: @slots[index][Int(direction.crossing())] }
+}
+
+fn Board.corner(self, index: Int) -> Square? {
   Square {
-    row: (try @strips[Int(Direction.row)].slot).offset,
-    column: (try @strips[Int(Direction.column)].slot).offset,
+    row: (try @slots[index][Int(Direction.row)]).offset,
+    column: (try @slots[index][Int(Direction.column)]).offset,
   }
 }
 
-fn Piece.first_square(self) -> Square? { @shape.first_square(try @corner()) }
+fn Board.first_square(self, index: Int) -> Square? {
+  @pieces[index].shape.first_square(try @corner(index))
+}
 
-fn Strip.start(self, index: Int, slot: Slot) -> Start {
-  if slot.flipped { @starts[index].opposite() } else { @starts[index] }
+fn Strip.new(shape: Shape, direction: Direction) -> Strip {
+  squares = if direction == :row { shape.height } else { shape.width }
+  var starts: List<Start?> = List.filled(squares + 1, none)
+  for edge in shape.outline() {
+    if edge.line.direction == direction { starts[edge.line.index] = edge.needed_start() }
+  }
+
+  Strip { starts }
+}
+
+fn Strip.start(self, index: Int, slot: Slot) -> Start? {
+  start = try @starts[index]
+  if slot.flipped { start.opposite() } else { start }
 }
 
 // Returns none if the lines are to mirror, and those that are forced don't.
@@ -262,19 +284,21 @@ fn Lines.middle_offset(self, strip: Strip) -> Int { (@starts.size - strip.starts
 
 fn Lines.admits(self, strip: Strip, slot: Slot) -> Bool {
   for index in 0..strip.starts.size {
-    needed = strip.start(index, slot)
+    needed = strip.start(index, slot) else continue
     if @starts[slot.offset + index] == needed.opposite() { return false }
 
     // A strip that lies across the mirror has to agree with its own image.
     image = @partner(slot.offset + index) - slot.offset
-    if 0 <= image < index and strip.start(image, slot) != needed { return false }
+    if 0 <= image < index and strip.start(image, slot) == needed.opposite() { return false }
   }
 
   true
 }
 
 fn Lines.settle(edit self, strip: Strip, slot: Slot) {
-  for index in 0..strip.starts.size { @set(slot.offset + index, strip.start(index, slot)) }
+  for index in 0..strip.starts.size {
+    if strip.start(index, slot) is some(start) { @set(slot.offset + index, start) }
+  }
 }
 
 fn Lines.set(edit self, index: Int, start: Start) {
