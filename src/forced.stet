@@ -1,5 +1,5 @@
 // Deduces which starts are forced, from what's demanded of each line.
-import ./pattern { Direction, Edge, Line, Patch, Start }
+import ./pattern { Direction, Edge, Line, Patch, Pattern, Start }
 import ./shape { Square }
 
 // Who wants a line to start a certain way. `index` is a sketch's position in its file, and `corner`
@@ -51,6 +51,12 @@ pub fn deduce(demands: [Demand]) -> Forced {
 }
 
 pub fn Forced.has(self, line: Line) -> Bool { @by_line.has(line) }
+
+pub spec fn Forced.is_kept_by(self, pattern: Pattern) -> Bool {
+  every line, demand in @by_line {
+    pattern.starts(line.direction).get(line.index) == demand.start
+  }
+}
 
 pub fn Forced.rules_out(self, stitch: Edge) -> Bool {
   @by_line.get(stitch.line) is some(demand) and demand.start != stitch.needed_start()

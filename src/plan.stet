@@ -6,8 +6,8 @@ import ./fill
 import ./forced { Demand, Disagreement, Forced, deduce }
 import ./pattern { Direction, Edge, Line, Patch, Pattern, Start }
 import ./placing
-import ./shape { Shape, Square, start_together }
-import ./sketch { Sketch }
+import ./shape { Shape, Square }
+import ./sketch { Sketch, shows_all }
 
 pub data Request {
   patch: Patch,
@@ -41,9 +41,9 @@ pub fn plan(request: Request) -> Plan {
 
   claim if succeeds { free_lines_mirror(result.pattern, result.forced) }
   claim if fails Refusal(refusal) { is_true_of(request, refusal) }
-  claim if fails Refusal(refusal)
-      and refusal is :unstitchable(_, _) | :off_patch(_) | :conflict(_) {
-    is_impossible(request)
+  claim if fails Refusal(refusal) and refusal is not :gave_up { is_impossible(request) }
+  claim if fails Refusal.gave_up {
+    any sketch in request.sketches { sketch.corner is none }
   }
 
   for index, sketch in request.sketches { check_alone(request.patch, sketch, index) }
@@ -52,7 +52,10 @@ pub fn plan(request: Request) -> Plan {
   placement = placing.place(request.patch, settled, request.sketches, request.tries)
   match placement.outcome {
     :placed(corners) => stitched(request, corners, placement.gave_up_on_mirror)
-    :impossible => fail explain(request, fixed)
+    :impossible => {
+      proof nothing_else_was_ruled_out(request, fixed, settled)
+      fail explain(request, fixed)
+    }
     :gave_up => fail Refusal.gave_up
   }
 }
@@ -184,7 +187,7 @@ fn filled_starts(patch: Patch, forced: Forced, direction: Direction, seed: Int?)
 // best place, until one of them disagrees even there.
 fn explain(request: Request, fixed: [Demand]) -> Refusal {
   proved require all_fit(request), every demand in fixed { was_made(request, demand) }
-  claim is_true_of(request, result)
+  claim is_true_of(request, result) and result is not :gave_up
 
   var so_far = copy fixed, taken = Set<Square>()
   for sketch in request.sketches {

@@ -2,23 +2,11 @@
 // so that one slip can't change both.
 part of plan
 
-// The pattern has every start that was given, and every sketch is closed at its corner. That's the
-// place that it was given, or else one where it's a shape of its own.
+// The pattern has every start that was given, and every sketch.
 spec fn honors(request: Request, pattern: Pattern, corners: [Square]) -> Bool {
   pattern.patch == request.patch
-    and corners.size == request.sketches.size
-    and every demand in request.given { meets(pattern, demand) }
-    and every index, sketch in request.sketches {
-      (sketch.corner is none or sketch.corner == corners[index])
-        and sketch.shape.is_closed_in(pattern, corners[index])
-    }
-    and every index, sketch in request.sketches {
-      every at, other in request.sketches {
-        if sketch.corner is none and at != index {
-          not start_together(sketch.shape, corners[index], other.shape, corners[at])
-        }
-      }
-    }
+    and (every demand in request.given { meets(pattern, demand) })
+    and shows_all(pattern, request.sketches, corners)
 }
 
 spec fn meets(pattern: Pattern, demand: Demand) -> Bool {

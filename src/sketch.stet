@@ -4,10 +4,28 @@
 //     .#.
 //     ###
 //     .#.
-import ./shape { Shape, Square }
+import ./pattern { Pattern }
+import ./shape { Shape, Square, start_together }
 
 // `corner` is where the top left of the shape has to lie, if the stitcher chose.
 pub data Sketch { name: Text?, corner: Square?, shape: Shape }
+
+// Every sketch is closed at its corner. That's the place that it was given, or else one where it's
+// a shape of its own.
+pub spec fn shows_all(pattern: Pattern, sketches: [Sketch], corners: [Square]) -> Bool {
+  corners.size == sketches.size
+    and every index, sketch in sketches {
+      (sketch.corner is none or sketch.corner == corners[index])
+        and sketch.shape.is_closed_in(pattern, corners[index])
+    }
+    and every index, sketch in sketches {
+      every at, other in sketches {
+        if sketch.corner is none and at != index {
+          not start_together(sketch.shape, corners[index], other.shape, corners[at])
+        }
+      }
+    }
+}
 
 pub table Problem | message: Str {
   bad_mark        | "a drawing has only # for the shape, and . or a space for the cloth around it"
