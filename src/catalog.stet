@@ -1,4 +1,6 @@
 // Finds the regions that a pattern's stitches enclose, and groups them by shape.
+part catalog_rules, catalog_proofs
+
 import ./pattern { Patch, Pattern }
 import ./shape { Shape, Square }
 
@@ -26,14 +28,62 @@ pub fn catalog(pattern: Pattern) -> List<Entry> {
   entries
 }
 
+// Which squares a flood has reached. It's one block, so that a patch too large for memory fails at
+// once.
+type Seen { patch: Patch, marks: List<Bool> }
+  claim @marks.size == @patch.height * @patch.width
+
+fn Seen.new(patch: Patch) -> Seen {
+  claim result.patch == patch and every square: Square { not result.covers(square) }
+
+  Seen { patch, marks: List.filled(patch.height * patch.width, false) }
+}
+
+fn Seen.has(self, square: Square) -> Bool {
+  proved require is_on(@patch, square)
+  claim result == @covers(square)
+
+  @marks[square.row * @patch.width + square.column]
+}
+
+fn Seen.add(edit self, square: Square) {
+  proved require is_on(@patch, square)
+  claim @patch == old @patch
+  claim every other: Square {
+    @covers(other) == (other == square or (old self).covers(other))
+  }
+
+  @marks[square.row * @patch.width + square.column] = true
+}
+
 fn regions(pattern: Pattern) -> List<Region> {
-  // This is one block, so that a patch too large for memory fails at once.
-  var seen = List.filled(pattern.patch.height * pattern.patch.width, false)
-  var found = List<Region>()
+  claim every region in result { is_region(pattern, region.squares) }
+  claim every square: Square {
+    if is_in_enclosure(pattern, square) {
+      any region in result { region.squares.has(square) }
+    }
+  }
+
+  claim are_apart(result)
+
+  var seen = Seen(pattern.patch), found = List<Region>()
   for row in 0..pattern.patch.height {
+    invariant is_surveyed(pattern, seen, found)
+    invariant every square: Square {
+      if is_on(pattern.patch, square) and square.row < row { seen.covers(square) }
+    }
+
     for column in 0..pattern.patch.width {
-      if not seen[row * pattern.patch.width + column]
-          and flood(pattern, Square { row, column }, edit seen) is some(region) {
+      invariant is_surveyed(pattern, seen, found)
+      invariant every square: Square {
+        if is_on(pattern.patch, square)
+            and (square.row < row or (square.row == row and square.column < column)) {
+          seen.covers(square)
+        }
+      }
+
+      first = Square { row, column }
+      if not seen.has(first) and flood(pattern, first, edit seen) is some(region) {
         found.push(region)
       }
     }
@@ -43,17 +93,60 @@ fn regions(pattern: Pattern) -> List<Region> {
 }
 
 // Marks every square that's joined to this one, and returns them if they're enclosed.
-fn flood(pattern: Pattern, first: Square, edit seen: [Bool]) -> Region? {
+fn flood(pattern: Pattern, first: Square, edit seen: Seen) -> Region? {
+  proved require seen.is_settled(pattern) and is_on(pattern.patch, first) and not seen.covers(first)
+  claim seen.is_settled(pattern) and seen.covers(first)
+  claim every square: Square {
+    if (old seen).covers(square) { seen.covers(square) }
+  }
+
+  claim if result is some(region) { is_region(pattern, region.squares) }
+  claim every square: Square {
+    is_new = seen.covers(square) and not (old seen).covers(square)
+    if result is some(region) {
+      region.squares.has(square) == is_new
+    } else {
+      not (is_new and is_in_enclosure(pattern, square))
+    }
+  }
+
   Patch { width, height } = pattern.patch
   var squares: List<Square> = [first], visited = 0, leaks = false
-  seen[first.row * width + first.column] = true
+  seen.add(first)
   while visited < squares.size {
-    for (next, edge) in squares[visited].sides() {
+    invariant 0 <= visited <= squares.size and is_flooded(pattern, old seen, seen, squares, first)
+    invariant every done in squares[..visited] { seen.surrounds(pattern, done) }
+    invariant if leaks {
+      not is_in_enclosure(pattern, first)
+    } else {
+      every done in squares[..visited] { is_inland(pattern, done) }
+    }
+
+    square = squares[visited]
+    sides = square.sides()
+    for side, (next, edge) in sides {
+      invariant visited < squares.size
+        and squares[visited] == square
+        and is_flooded(pattern, old seen, seen, squares, first)
+      invariant every done in squares[..visited] { seen.surrounds(pattern, done) }
+      invariant if leaks {
+        not is_in_enclosure(pattern, first)
+      } else {
+        every done in squares[..visited] { is_inland(pattern, done) }
+      }
+
+      invariant every (other, _) in sides[..side] {
+        if has_gap_between(pattern, square, other) {
+          if is_on(pattern.patch, other) { seen.covers(other) } else { leaks }
+        }
+      }
+
+      prove pattern.has_stitch(edge) != has_gap_between(pattern, square, next)
       if pattern.has_stitch(edge) { continue }
       if not (0 <= next.row < height and 0 <= next.column < width) {
         leaks = true
-      } else if not seen[next.row * width + next.column] {
-        seen[next.row * width + next.column] = true
+      } else if not seen.has(next) {
+        seen.add(next)
         squares.push(next)
       }
     }
@@ -62,6 +155,7 @@ fn flood(pattern: Pattern, first: Square, edit seen: [Bool]) -> Region? {
   }
 
   if leaks { return none }
+  prove is_enclosed(pattern, squares)
   squares.sort()
   Region { squares }
 }

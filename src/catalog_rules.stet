@@ -1,0 +1,58 @@
+// What `catalog` promises, in terms of the stitches alone.
+part of catalog
+
+spec fn is_on(patch: Patch, square: Square) -> Bool {
+  0 <= square.row < patch.height and 0 <= square.column < patch.width
+}
+
+// The two squares share a side, and there's no stitch on it.
+spec fn has_gap_between(pattern: Pattern, one: Square, other: Square) -> Bool {
+  if one.column == other.column and (one.row == other.row + 1 or other.row == one.row + 1) {
+    not pattern.is_sewn(:row, max(one.row, other.row), one.column)
+  } else if one.row == other.row
+      and (one.column == other.column + 1 or other.column == one.column + 1) {
+    not pattern.is_sewn(:column, max(one.column, other.column), one.row)
+  } else {
+    false
+  }
+}
+
+// The squares are on the patch, and no gap leads out of them.
+spec fn is_enclosed(pattern: Pattern, squares: [Square]) -> Bool {
+  every square in squares {
+    is_on(pattern.patch, square) and every other: Square {
+      if has_gap_between(pattern, square, other) { squares.has(other) }
+    }
+  }
+}
+
+// No stitches enclose some of these squares without the rest.
+spec fn is_undivided(pattern: Pattern, squares: [Square]) -> Bool {
+  every others: List<Square> {
+    if is_enclosed(pattern, others) {
+      every one in squares {
+        every other in squares { others.has(one) == others.has(other) }
+      }
+    }
+  }
+}
+
+spec fn is_region(pattern: Pattern, squares: [Square]) -> Bool {
+  opaque
+  squares.size > 0
+    and is_enclosed(pattern, squares)
+    and is_undivided(pattern, squares)
+    and every at, square in squares { not squares[..at].has(square) }
+}
+
+spec fn is_in_enclosure(pattern: Pattern, square: Square) -> Bool {
+  any squares: List<Square> { is_enclosed(pattern, squares) and squares.has(square) }
+}
+
+spec fn are_apart(regions: [Region]) -> Bool {
+  every at, region in regions {
+    every earlier in regions[..at] {
+      every square in region.squares { not earlier.squares.has(square) }
+    }
+  }
+}
