@@ -1,4 +1,6 @@
 // A shape made of squares, apart from where it lies on a patch.
+part shape_copies
+
 import ./pattern { Direction, Edge, Patch, Pattern }
 
 // A square is named by the row above it and the column to its left. Squares sort in reading order.
@@ -12,6 +14,7 @@ pub type Shape {
   pub readonly width: Int,
   pub readonly height: Int,
 } where squares.size > 0
+  claim @squares.strictly_sorted((a, b) => a < b)
   claim every square in @squares { 0 <= square.row < @height and 0 <= square.column < @width }
   claim any square in @squares { square.row == 0 }
   claim any square in @squares { square.column == 0 }
@@ -69,12 +72,7 @@ pub fn Square.sides(self) -> [(Square, Edge); 4] {
 
 pub fn Shape.new(squares: [Square]) -> Shape {
   require squares.size > 0
-  claim any top: Int, left: Int {
-    (every square in squares {
-      covers(result.squares, square.row - top, square.column - left)
-    })
-      and every square in result.squares { covers(squares, square.row + top, square.column + left) }
-  }
+  claim is_shifted(squares, result.squares)
 
   var top = squares[0].row, bottom = top, left = squares[0].column, right = left
   for at, square in squares {
@@ -94,8 +92,10 @@ pub fn Shape.new(squares: [Square]) -> Shape {
 
   var moved = squares.map(square => Square { row: square.row - top, column: square.column - left })
   moved.sort()
+  moved.dedup()
   prove every square in squares { covers(moved, square.row - top, square.column - left) }
   prove every square in moved { covers(squares, square.row + top, square.column + left) }
+  prove (Motion { turn: upright, down: -top, right: -left }).maps(squares, moved)
   Shape { squares: moved, width: right - left + 1, height: bottom - top + 1 }
 }
 
@@ -142,25 +142,92 @@ pub spec fn start_together(
     and corner.column + shape.squares[0].column == other_corner.column + other.squares[0].column
 }
 
+// Swaps rows with columns if it's transposed, and then flips them.
+data Turn { is_transposed: Bool, flips_rows: Bool, flips_columns: Bool }
+
+const upright = Turn { is_transposed: false, flips_rows: false, flips_columns: false }
+
+const turns: List<Turn> = List.filled_by(8, bits => {
+  Turn { is_transposed: bits & 4 != 0, flips_rows: bits & 2 != 0, flips_columns: bits & 1 != 0 }
+})
+
+fn Shape.turned(self, turn: Turn) -> Shape {
+  claim any motion: Motion {
+    motion.turn == turn and motion.maps(@squares, result.squares)
+  }
+
+  squares = @squares.map(square => {
+    (row, column) = if turn.is_transposed {
+      (square.column, square.row)
+    } else {
+      (square.row, square.column)
+    }
+
+    Square {
+      row: if turn.flips_rows { -row } else { row },
+      column: if turn.flips_columns { -column } else { column },
+    }
+  })
+
+  image = Shape(squares)
+  spec in_place = Motion { turn, down: 0, right: 0 }
+  prove in_place.maps(@squares, squares)
+  prove every shift: Motion {
+    if shift.turn == upright and shift.maps(squares, image.squares) {
+      in_place.then(shift).turn == turn and in_place.then(shift).maps(@squares, image.squares)
+    }
+  } by {
+    motions_combine(in_place, shift, @squares, squares, image.squares)
+  }
+
+  image
+}
+
+fn Shape.precedes(self, other: Shape) -> Bool {
+  (@height, @squares[..]) < (other.height, other.squares[..])
+}
+
 // Returns the one shape that stands for all of this one's turned and mirrored copies.
 pub fn Shape.canonical(self) -> Shape {
+  claim are_copies(@squares, result.squares) and result.is_canonical()
+
   var best = copy self
-  for transposed in [false, true] {
-    for down in [1, -1] {
-      for across in [1, -1] {
-        image = Shape(@squares.map(square => {
-          (row, column) = if transposed {
-            (square.column, square.row)
-          } else {
-            (square.row, square.column)
-          }
-
-          Square { row: row * down, column: column * across }
-        }))
-
-        if (image.height, image.squares[..]) < (best.height, best.squares[..]) { best = image }
+  prove (Motion { turn: upright, down: 0, right: 0 }).maps(@squares, @squares)
+  for at, turn in turns {
+    invariant are_copies(@squares, best.squares)
+    invariant every motion: Motion, other: Shape {
+      if turns[..at].has(motion.turn) and motion.maps(@squares, other.squares) {
+        not other.precedes(best)
       }
     }
+
+    image = @turned(turn)
+    prove every first: Motion, motion: Motion, other: Shape {
+      if first.turn == turn
+          and first.maps(@squares, image.squares)
+          and motion.turn == turn
+          and motion.maps(@squares, other.squares) {
+        image == other
+      }
+    } by {
+      same_turn_same_shape(@squares, first, image, motion, other)
+    }
+
+    prove every other: Shape {
+      if other.precedes(image) and image.precedes(best) { other.precedes(best) }
+    } by {
+      order_is_transitive(other, image, best)
+    }
+
+    prove not image.precedes(image)
+    if image.precedes(best) { best = image }
+  }
+
+  prove every turn: Turn { turns.has(turn) }
+  prove every other: Shape {
+    if are_copies(best.squares, other.squares) { not other.precedes(best) }
+  } by {
+    copy_of_a_copy(@squares, best.squares, other.squares)
   }
 
   best
