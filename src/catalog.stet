@@ -2,7 +2,7 @@
 part catalog_rules, catalog_proofs
 
 import ./pattern { Patch, Pattern }
-import ./shape { Shape, Square }
+import ./shape as shapes { Shape, Square, are_copies }
 
 // Squares that are joined through gaps, with no gap that leads off the patch. They're in reading
 // order. A region that lies inside another is not part of it.
@@ -12,20 +12,73 @@ pub data Entry { shape: Shape, regions: List<Region> }
 
 // Returns the entries with the largest shape first.
 pub fn catalog(pattern: Pattern) -> List<Entry> {
+  claim every entry in result { entry.lists_regions_of(pattern) }
+  claim every square: Square {
+    if is_in_enclosure(pattern, square) {
+      any entry in result { has_square(entry.regions, square) }
+    }
+  }
+
+  claim every at, entry in result {
+    every other_at, other in result { at == other_at or entry.has_nothing_like(other) }
+  }
+
+  found = regions(pattern)
+  spec all = found
+  var entries = List<Entry>()
+  by_shape = grouped(found)
+  spec groups = by_shape
+  for shape, regions in take by_shape { entries.push(Entry { shape, regions }) }
+  prove every at, entry in entries {
+    every other_at, other in entries { at == other_at or entry.shape != other.shape }
+  }
+
+  entries.sort_by(entry => -entry.shape.squares.size)
+  prove every entry in entries { groups.get(entry.shape) == entry.regions }
+  prove every entry in entries { is_group(entry.shape, entry.regions, all) }
+  prove every shape, _ in groups {
+    any entry in entries { entry.shape == shape }
+  }
+
+  prove every entry in entries {
+    every other in entries {
+      if entry.shape != other.shape { entry.has_nothing_like(other) }
+    }
+  } by {
+    groups_have_nothing_alike(all, entry, other)
+  }
+
+  entries
+}
+
+fn grouped(take found: List<Region>) -> Map<Shape, List<Region>> {
+  proved require are_apart(found)
+  claim every shape, group in result { is_group(shape, group, old found) }
+  claim every region in old found {
+    any _, group in result { group.has(region) }
+  }
+
   var by_shape = Map<Shape, List<Region>>()
 
   // A pattern repeats its shapes many times, so each way up is only worked out once.
   var canonical = Map<Shape, Shape>()
-  for region in take regions(pattern) {
-    shape = Shape(region.squares)
-    by_shape.get_or_insert(canonical.get_or_insert_by(shape, () => shape.canonical()), [])
-      .push(region)
+  for at, region in take found {
+    invariant every way_up, shape in canonical {
+      are_copies(way_up.squares, shape.squares) and shape.is_canonical()
+    }
+
+    invariant every shape, group in by_shape { is_group(shape, group, (old found)[..at]) }
+    invariant every done in (old found)[..at] {
+      any _, group in by_shape { group.has(done) }
+    }
+
+    way_up = Shape(region.squares)
+    shape = canonical.get_or_insert_by(way_up, () => way_up.canonical())
+    proof shapes.copy_of_a_copy(region.squares, way_up.squares, shape.squares)
+    by_shape.get_or_insert(shape, []).push(region)
   }
 
-  var entries = List<Entry>()
-  for shape, regions in take by_shape { entries.push(Entry { shape, regions }) }
-  entries.sort_by(entry => -entry.shape.squares.size)
-  entries
+  by_shape
 }
 
 // Which squares a flood has reached. It's one block, so that a patch too large for memory fails at

@@ -66,3 +66,35 @@ spec fn is_surveyed(pattern: Pattern, seen: Seen, found: [Region]) -> Bool {
       }
     }
 }
+
+spec fn is_group(shape: Shape, group: [Region], found: [Region]) -> Bool {
+  shape.is_canonical() and group.size > 0 and are_apart(group) and every region in group {
+    found.has(region) and are_copies(region.squares, shape.squares)
+  }
+}
+
+proof fn copies_share_a_shape(one: [Square], shape: Shape, other: [Square], other_shape: Shape) {
+  require shape.is_canonical(), are_copies(one, shape.squares)
+  require other_shape.is_canonical(), are_copies(other, other_shape.squares)
+  require one == other or are_copies(one, other)
+  claim shape == other_shape
+
+  if one != other { shapes.copy_of_a_copy(one, other, other_shape.squares) }
+  shapes.copies_are_mutual(one, shape.squares)
+  shapes.copy_of_a_copy(shape.squares, one, other_shape.squares)
+  shapes.canonical_copies_are_equal(shape, other_shape)
+}
+
+proof fn groups_have_nothing_alike(found: [Region], entry: Entry, other: Entry) {
+  require are_apart(found), entry.shape != other.shape
+  require is_group(entry.shape, entry.regions, found), is_group(other.shape, other.regions, found)
+  claim entry.has_nothing_like(other)
+
+  prove every region in entry.regions {
+    every another in other.regions {
+      if region == another or are_copies(region.squares, another.squares) { false }
+    }
+  } by {
+    copies_share_a_shape(region.squares, entry.shape, another.squares, other.shape)
+  }
+}

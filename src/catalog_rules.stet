@@ -56,3 +56,24 @@ spec fn are_apart(regions: [Region]) -> Bool {
     }
   }
 }
+
+spec fn has_square(regions: [Region], square: Square) -> Bool {
+  any region in regions { region.squares.has(square) }
+}
+
+// All that the entry counts are regions, each is a copy of its shape, and none is counted twice.
+spec fn Entry.lists_regions_of(self, pattern: Pattern) -> Bool {
+  @regions.size > 0 and are_apart(@regions) and every region in @regions {
+    is_region(pattern, region.squares) and are_copies(region.squares, @shape.squares)
+  }
+}
+
+// No region of one entry is a copy of a region of the other, or shares a square with it.
+spec fn Entry.has_nothing_like(self, other: Entry) -> Bool {
+  every region in @regions {
+    every another in other.regions {
+      not are_copies(region.squares, another.squares)
+        and every square in region.squares { not another.squares.has(square) }
+    }
+  }
+}

@@ -72,7 +72,7 @@ pub fn Square.sides(self) -> [(Square, Edge); 4] {
 
 pub fn Shape.new(squares: [Square]) -> Shape {
   require squares.size > 0
-  claim is_shifted(squares, result.squares)
+  claim is_shifted(squares, result.squares) and are_copies(squares, result.squares)
 
   var top = squares[0].row, bottom = top, left = squares[0].column, right = left
   for at, square in squares {
