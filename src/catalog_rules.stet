@@ -77,3 +77,44 @@ spec fn Entry.has_nothing_like(self, other: Entry) -> Bool {
     }
   }
 }
+
+// A sketch that's closed is enclosed, so the catalog has all of its squares. This also ties the two
+// meanings together, so that neither could come to say nothing.
+pub proof fn closed_shape_is_enclosed(pattern: Pattern, shape: Shape, corner: Square) {
+  require shape.is_closed_in(pattern, corner)
+  claim every square in shape.squares {
+    is_in_enclosure(pattern, Square {
+      row: corner.row + square.row,
+      column: corner.column + square.column,
+    })
+  }
+
+  squares = shape.squares.map(square => Square {
+    row: corner.row + square.row,
+    column: corner.column + square.column,
+  })
+
+  prove every square in shape.squares {
+    every other: Square {
+      if has_gap_between(
+        pattern,
+        Square { row: corner.row + square.row, column: corner.column + square.column },
+        other,
+      ) {
+        shapes.covers(shape.squares, other.row - corner.row, other.column - corner.column)
+      }
+    }
+  } by {
+    prove every (_, edge) in square.sides() {
+      direction = edge.line.direction
+      not shape.is_border(edge)
+        or pattern.is_sewn(
+          direction,
+          edge.line.index + corner.offset(direction),
+          edge.along + corner.offset(direction.crossing()),
+        )
+    }
+  }
+
+  prove is_enclosed(pattern, squares)
+}
