@@ -173,6 +173,27 @@ test "a stitch's mark is solid and a gap's is hollow, as the key says" {
   expect rules.has(".stitch \{ fill: currentColor }") and rules.has(".gap \{ fill: none }")
 }
 
+test "thread shows against the cloth, and forced starts are red" {
+  rules = sample(1, 1, 0).page.named("style")[0].text.lines()
+  expect rules.any(rule => rule.starts_with(".thread, .outline \{ fill: none; stroke: #fffdf6;"))
+  expect rules.has(".cloth \{ fill: #1d2b4a }")
+  expect rules.has(".forced \{ color: #c0321c }") and rules.has(".free \{ color: #1d2b4a }")
+}
+
+test "the headings, the cloth and the grid are those of the patch" {
+  drawn = sample(19, 14, 2)
+  total = drawn.entries.flat_map(entry => entry.regions).size
+  expect drawn.page.of_class("heading")[0].text == "Hitomezashi, 19 × 14 squares"
+  expect drawn.listing().of_class("heading")[0].text
+    == "{total} closed shapes of {drawn.entries.size} kinds"
+
+  cloth = drawn.chart().children[0]
+  expect ["class", "x", "y", "width", "height"].map(name => cloth.get(name))
+    == ["cloth", "-.3", "-.3", "19.6", "14.6"]
+  expect moves(drawn.chart().of_class("grid")[0].get("d"))
+    == List.filled_by(15, y => (0, y, 19, true)) + List.filled_by(20, x => (x, 0, 14, false))
+}
+
 // Returns the edges, as moves, that have one of these squares on just one side.
 fn border(squares: [Square]) -> List<(Int, Int, Int, Bool)> {
   sides = squares.flat_map(square => {

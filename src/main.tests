@@ -13,6 +13,21 @@ test "the guide is printed, or saved" with scenarios {
   })
 }
 
+test "the guide and the summary are of one plan, with all of its sketches and its catalog"
+    with scenarios {
+  with_tool(() => {
+    drawings = "{Motif.kite.drawing}\n\n{Motif.cross.drawing}"
+    write_file("in", drawings)
+    sketches = sketch.parse(drawings)
+    made =
+      plan.plan(Request { patch: Patch { width: 21, height: 17 }, sketches, seed: 4, tries: 1000 })
+    entries = catalog(made.pattern)
+    expect run_command("21x17 in --seed 4 --tries 1000 -o guide.svg")
+      == CommandResult { stdout: summary.describe(sketches, made, entries) }
+    expect read_file("guide.svg") == guide.draw(sketches, made, entries)
+  })
+}
+
 test "bad options and files end with 2" with scenarios {
   with_tool(() => {
     expect run_command("0x3 --rows 1 --columns 1").exit_code == 2
@@ -53,6 +68,15 @@ test "a sketch may disagree with the given starts" with scenarios {
   )
 }
 
+test "a sketch may disagree with the given rows" with scenarios {
+  expect_stop(
+    "9x9 --rows ..1",
+    "at row 3, column 2\n#",
+    1,
+    "conflict on row 3: --rows starts it with a stitch, but sketch 1 at row 3, column 2 with a gap",
+  )
+}
+
 test "sketches that conflict wherever they go are refused with a line too" with scenarios {
   expect_stop(
     "5x5",
@@ -69,6 +93,19 @@ test "a sketch that can't be stitched is refused" with scenarios {
     1,
     "sketch 1 (bar) disagrees with itself on row 1 of its outline, where stitches and gaps wouldn't alternate",
   )
+}
+
+test "a sketch that can't be stitched is refused with the line that's at fault" with scenarios {
+  expect_stop(
+    "9x9",
+    "#\n\n.#.\n###\n.#.\n.#.",
+    1,
+    "sketch 2 disagrees with itself on column 2 of its outline, where stitches and gaps wouldn't alternate",
+  )
+}
+
+test "a sketch that's too large is refused with its size" with scenarios {
+  expect_stop("5x7", Motif.fish.drawing, 1, "sketch 1 is 7x5, and doesn't fit on a 5x7 patch")
 }
 
 test "a sketch off the patch is refused" with scenarios {
