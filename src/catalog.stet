@@ -34,7 +34,6 @@ pub fn catalog(pattern: Pattern) -> List<Entry> {
   }
 
   entries.sort_by(entry => -entry.shape.squares.size)
-  prove every entry in entries { groups.get(entry.shape) == entry.regions }
   prove every entry in entries { is_group(entry.shape, entry.regions, all) }
   prove every shape, _ in groups {
     any entry in entries { entry.shape == shape }
@@ -122,12 +121,8 @@ fn regions(pattern: Pattern) -> List<Region> {
   var seen = Seen(pattern.patch), found = List<Region>()
   for row in 0..pattern.patch.height {
     invariant is_surveyed(pattern, seen, found)
-    invariant every square: Square {
-      if is_on(pattern.patch, square) and square.row < row { seen.covers(square) }
-    }
 
     for column in 0..pattern.patch.width {
-      invariant is_surveyed(pattern, seen, found)
       invariant every square: Square {
         if is_on(pattern.patch, square)
             and (square.row < row or (square.row == row and square.column < column)) {

@@ -81,7 +81,6 @@ proof fn copies_share_a_shape(one: [Square], shape: Shape, other: [Square], othe
 
   if one != other { shapes.copy_of_a_copy(one, other, other_shape.squares) }
   shapes.copies_are_mutual(one, shape.squares)
-  shapes.copy_of_a_copy(shape.squares, one, other_shape.squares)
   shapes.canonical_copies_are_equal(shape, other_shape)
 }
 

@@ -124,6 +124,7 @@ fn Search.run_with_restarts(edit self, tries: Int) -> Outcome {
 
   var unspent = tries, allowance = 50
   loop {
+    // A run that gives up leaves the board as it was, so each one searches the whole problem.
     invariant identical(@board, old @board) and @is_sound()
 
     @tries_left = min(unspent, allowance)
@@ -208,8 +209,6 @@ fn Search.tightest_step(self) -> (Int, Direction, List<Slot>)? {
     invariant if tightest is some((best, way, choices)) { @board.has_choices(best, way, choices) }
 
     for direction in Direction.all {
-      invariant if tightest is some((best, way, choices)) { @board.has_choices(best, way, choices) }
-
       if @board.slots[index][Int(direction)] is not none { continue }
       weight = @weights[index][Int(direction)]
 
@@ -264,12 +263,6 @@ fn Search.open_slots(self, index: Int, direction: Direction, enough: Int) -> Lis
       slot = Slot { offset, flipped }
       if @allows(index, direction, slot) { slots.push(slot) }
     }
-  }
-
-  prove every slot: Slot {
-    if slot.offset < 0 or slot.offset > last { @board.rules_out(index, direction, slot) }
-  } by {
-    misfit_is_ruled_out(@board, @lines, index, direction, slot)
   }
 
   slots

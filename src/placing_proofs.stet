@@ -153,44 +153,6 @@ spec fn Board.follows(self, earlier: Board, index: Int, direction: Direction, sl
     and every at, pair in @slots { at == index or pair == earlier.slots[at] }
 }
 
-proof fn closed_shape_keeps_strip(
-  shape: Shape,
-  strip: Strip,
-  pattern: Pattern,
-  corner: Square,
-  direction: Direction,
-  slot: Slot,
-) {
-  require strip.is_of(shape, direction),
-    shape.is_closed_in(pattern, corner),
-    leads_to(slot, direction, corner)
-  claim strip.is_kept_by(pattern.starts(direction), slot)
-}
-
-proof fn answer_keeps_strip(
-  board: Board,
-  pattern: Pattern,
-  corners: [Square],
-  index: Int,
-  direction: Direction,
-  slot: Slot,
-) {
-  require board.is_answer(pattern, corners),
-    0 <= index < corners.size,
-    leads_to(slot, direction, corners[index])
-  claim board.pieces[index].strips[Int(direction)].is_kept_by(pattern.starts(direction), slot)
-
-  piece = board.pieces[index]
-  closed_shape_keeps_strip(
-    piece.shape,
-    piece.strips[Int(direction)],
-    pattern,
-    corners[index],
-    direction,
-    slot,
-  )
-}
-
 proof fn misfit_is_ruled_out(
   board: Board,
   lines: [Lines; 2],
@@ -209,8 +171,6 @@ proof fn misfit_is_ruled_out(
       lines[Int(direction)].are_kept_by(pattern.starts(direction))
         and board.pieces[index].strips[Int(direction)].is_kept_by(pattern.starts(direction), slot)
     }
-  } by {
-    answer_keeps_strip(board, pattern, corners, index, direction, slot)
   }
 }
 
@@ -245,9 +205,6 @@ proof fn lines_stay_sound(
   answers_narrow(board, next, index, direction, slot)
   prove every pattern: Pattern, corners: List<Square> {
     if next.is_answer(pattern, corners) { keeps(pattern, settled) }
-  } by {
-    answer_keeps_strip(board, pattern, corners, index, direction, slot)
-    prove keeps(pattern, lines)
   }
 }
 
@@ -263,11 +220,6 @@ proof fn dead_ends_stay_dead(
   claim every end in ends { next.is_dead(end) }
 
   answers_narrow(board, next, index, direction, slot)
-  prove every end in ends { next.is_dead(end) } by {
-    prove every at in 0..next.slots.size {
-      if next.can_face(at, end.step) { board.can_face(at, end.step) }
-    }
-  }
 }
 
 proof fn failed_slot_is_ruled_out(
@@ -279,8 +231,6 @@ proof fn failed_slot_is_ruled_out(
 ) {
   require next.follows(board, index, direction, slot), next.has_no_answer()
   claim board.rules_out(index, direction, slot)
-
-  answers_narrow(board, next, index, direction, slot)
 }
 
 // If an answer had another copy at the dead end, trading the two would put this one there.
@@ -300,25 +250,8 @@ proof fn copies_trade_places(board: Board, index: Int, end: DeadEnd) {
     }
   } by {
     traded = corners.with_item_at(other, corners[index]).with_item_at(index, corner)
-    trade_keeps_sketches(pattern, board.goal.sketches, corners, traded, index, other)
     prove board.is_answer(pattern, traded)
   }
-}
-
-proof fn trade_keeps_sketches(
-  pattern: Pattern,
-  sketches: [Sketch],
-  corners: [Square],
-  traded: [Square],
-  one: Int,
-  other: Int,
-) {
-  require shows_all(pattern, sketches, corners), 0 <= one < corners.size, 0 <= other < corners.size
-  require sketches[one].shape == sketches[other].shape,
-    sketches[one].corner is none,
-    sketches[other].corner is none
-  require traded == corners.with_item_at(other, corners[one]).with_item_at(one, corners[other])
-  claim shows_all(pattern, sketches, traded)
 }
 
 proof fn no_slot_no_answer(board: Board, index: Int, direction: Direction) {

@@ -38,11 +38,4 @@ proof fn nothing_else_was_ruled_out(request: Request, fixed: [Demand], settled: 
   require every line, kept in settled.by_line { kept.line == line and fixed.has(kept) }
   require placing.has_no_places(request.patch, settled, request.sketches)
   claim is_impossible(request)
-
-  prove every pattern: Pattern, corners: List<Square> {
-    if honors(request, pattern, corners) { false }
-  } by {
-    prove every demand in fixed { meets(pattern, demand) }
-    prove settled.is_kept_by(pattern)
-  }
 }

@@ -94,7 +94,6 @@ pub fn Shape.new(squares: [Square]) -> Shape {
   moved.sort()
   moved.dedup()
   prove every square in squares { covers(moved, square.row - top, square.column - left) }
-  prove every square in moved { covers(squares, square.row + top, square.column + left) }
   prove (Motion { turn: upright, down: -top, right: -left }).maps(squares, moved)
   Shape { squares: moved, width: right - left + 1, height: bottom - top + 1 }
 }
@@ -171,13 +170,10 @@ fn Shape.turned(self, turn: Turn) -> Shape {
 
   image = Shape(squares)
   spec in_place = Motion { turn, down: 0, right: 0 }
-  prove in_place.maps(@squares, squares)
   prove every shift: Motion {
     if shift.turn == upright and shift.maps(squares, image.squares) {
       in_place.then(shift).turn == turn and in_place.then(shift).maps(@squares, image.squares)
     }
-  } by {
-    motions_combine(in_place, shift, @squares, squares, image.squares)
   }
 
   image
@@ -192,9 +188,7 @@ pub fn Shape.canonical(self) -> Shape {
   claim are_copies(@squares, result.squares) and result.is_canonical()
 
   var best = copy self
-  prove (Motion { turn: upright, down: 0, right: 0 }).maps(@squares, @squares)
   for at, turn in turns {
-    invariant are_copies(@squares, best.squares)
     invariant every motion: Motion, other: Shape {
       if turns[..at].has(motion.turn) and motion.maps(@squares, other.squares) {
         not other.precedes(best)
@@ -219,10 +213,11 @@ pub fn Shape.canonical(self) -> Shape {
       order_is_transitive(other, image, best)
     }
 
-    prove not image.precedes(image)
     if image.precedes(best) { best = image }
   }
 
+  // All eight turns were tried, so no copy of this shape, or of the best one, comes before the
+  // best.
   prove every turn: Turn { turns.has(turn) }
   prove every other: Shape {
     if are_copies(best.squares, other.squares) { not other.precedes(best) }

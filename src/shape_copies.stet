@@ -85,19 +85,11 @@ proof fn motions_combine(
 ) {
   require first.maps(from, between), second.maps(between, to)
   claim first.then(second).maps(from, to)
-
-  prove every a: Square, b: Square, c: Square {
-    if first.takes(a, b) and second.takes(b, c) { first.then(second).takes(a, c) }
-  }
 }
 
 proof fn motion_undoes(motion: Motion, from: [Square], to: [Square]) {
   require motion.maps(from, to)
   claim motion.undone().maps(to, from)
-
-  prove every a: Square, b: Square {
-    if motion.takes(a, b) { motion.undone().takes(b, a) }
-  }
 }
 
 pub proof fn copies_are_mutual(one: [Square], other: [Square]) {
@@ -127,9 +119,8 @@ proof fn shifted_shape_is_the_same(motion: Motion, one: Shape, other: Shape) {
   require motion.turn == upright, motion.maps(one.squares, other.squares)
   claim one == other
 
+  // Both shapes touch row 0 and column 0.
   prove motion.down == 0 and motion.right == 0
-  prove every square in one.squares { other.squares.has(square) }
-  prove every square in other.squares { one.squares.has(square) }
 
   same_members_sorted(one.squares, other.squares, (a, b) => a < b)
 }
@@ -144,8 +135,6 @@ proof fn same_turn_same_shape(
   require first.turn == second.turn, first.maps(from, one.squares), second.maps(from, other.squares)
   claim one == other
 
-  motion_undoes(first, from, one.squares)
-  motions_combine(first.undone(), second, one.squares, from, other.squares)
   shifted_shape_is_the_same(first.undone().then(second), one, other)
 }
 
