@@ -45,25 +45,50 @@ two, and you get:
     onestitch: conflict on row 5: sketch 2 (cross) at row 2, column 1 starts it with a gap, but sketch 3 at row 5, column 7 with a stitch
 
 The exit code is 1 for such a refusal, 2 for a bad option or file, and 3 if the search for places gave
-up, in which case a higher `--tries` may settle it.
+up, in which case a higher `--tries` may settle it. If only the search for places that mirror gave up,
+you get a less symmetric guide, and a warning that says so.
 
 ## What's proved
 
-- Every row and column begins as its start says, and alternates to its end.
-- A pattern that's found has every start that you gave, and every stitch of each sketch's outline, at
-  the place that's reported. Working out a drawing's outline is only tested.
-- Deduction forces just the lines that something demands. It refuses only two demands that were
-  really made, and that start the same line differently.
-- Each line that's left free starts the same way as its mirror image.
+The proofs begin with the sketches' squares, once they've been read, and end with the pattern and its
+catalog, before those are drawn. They don't show that a run ends, or that it doesn't panic.
 
-The places that the search finds are checked on every run: each is on the patch, is the one that you
-gave if you gave one, and agrees with the others.
+- **Stitches.** Every row and column begins as its start says, and alternates to its end.
+- **Sketches.** A pattern that's found has every start that you gave. Every sketch is on the patch and
+  stitched all the way around, at the place that's reported. This relies on the check below.
+- **Refusals.** If sketches are refused, no pattern on that patch has them all along with the starts
+  that you gave. Giving up isn't a refusal, and never happens if every sketch has a place.
+- **What a refusal names.** In a conflict, both sides are starts that you gave or that the named
+  sketches need at the named places, and they start the named line differently. A sketch that's said
+  to disagree with itself does so on the named line, and one that's said not to fit doesn't.
+- **Free lines.** A line is called forced just when you gave its start, or a sketch's outline runs
+  along it. Every other line starts the same way as its mirror image, if it has one.
+- **The catalog.** Every enclosed region is counted exactly once, and nothing else is. Two regions
+  share an entry just when one is a moved, turned or mirrored copy of the other, and the entry's shape
+  is such a copy too.
+
+The claims are on `plan` and `catalog`, and their terms are in src/plan_rules.stet and
+src/catalog_rules.stet.
+
+## What's checked on every run
+
+The places that the search finds: each is on the patch, is the one that you gave if you gave one, and
+agrees with the others. A sketch with no place has a shape of its own, which is taken to mean that no
+other sketch has the same first square. If any of that were false, the command would panic and draw
+nothing.
 
 ## What's only tested
 
-- The search finds places whenever there are any, gives each sketch its own shape, and mirrors the
-  whole pattern if it can. It's compared with trying every pattern on small patches.
-- The catalog's regions, counts and groups. They're compared with a separate plain version, on every
-  5x5 pattern and on larger random ones, and with published theorems about hitomezashi loops.
-- The guide, whose stitches and shading are read back and compared with the pattern.
-- Reading sketches and options, and the wording of the summary and the refusals.
+- That the search finds places, and doesn't just give up. It can run out of `--tries` even though
+  there are places.
+- That the pattern mirrors as well as any could, unless you're warned that the tries ran out. This, the
+  refusals and the forced lines are compared with trying every pattern on patches of up to 64 squares,
+  with lopsided sketches, repeated ones and given starts.
+- Which sketch is named when a patch has no place left.
+- The guide, which is read back and compared with the pattern: its stitches, line numbers, start
+  marks, shading, letters, gold edges and catalog cards, and that they fit on the page. No test
+  renders it.
+- Reading sketches and options, and the text of the summary and the refusals, counts included.
+
+The catalog is also compared with a separate plain version, on every 5x5 pattern and on larger random
+ones, and with published theorems about hitomezashi loops.

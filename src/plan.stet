@@ -60,7 +60,7 @@ pub fn plan(request: Request) -> Plan {
   }
 }
 
-// Nothing is proved about the search, so this checks the corners that it found.
+// The search is only proved not to miss places, so this checks the ones that it found.
 fn stitched(request: Request, corners: [Square], gave_up_on_mirror: Bool) -> Plan {
   require corners.size == request.sketches.size
   require every index, sketch in request.sketches {

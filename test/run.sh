@@ -32,6 +32,11 @@ expect_text out 'A × 36'
 expect_exit 1 "$PROGRAM" 9x9 "$garden"
 expect_text err 'conflict on '
 
+# Many copies of one shape, on a patch that only just holds them.
+for _ in 1 2 3 4 5 6 7 8 9 10; do printf '.#.\n###\n.#.\n\n'; done > crosses
+expect_exit 0 "$PROGRAM" 13x13 crosses -o guide.svg
+expect_text out 'sketch 10 is shape '
+
 # A patch of a million squares. If every line starts with a stitch, it has 501 * 501 closed ones.
 expect_exit 0 "$PROGRAM" 1001x1001 --rows 1 --columns 1 -o guide.svg
 expect_text out '251,001 closed shapes of 1 kind'
