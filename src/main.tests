@@ -149,6 +149,15 @@ test "a mistake in the file is reported with its line" with scenarios {
   expect_stop("9x9", "#\n\nlonely", 2, "in:3: this sketch has no # in it")
 }
 
+test "a place that's worded another way is refused, and not dropped" with scenarios {
+  expect_stop(
+    "11x11",
+    "At row 2, column 1\n{Motif.cross.drawing}",
+    2,
+    "in:1: a place is written as in: cross at row 2, column 5",
+  )
+}
+
 test "the sketches are never overwritten" with scenarios {
   with_tool(() => {
     write_file("in", "#")
