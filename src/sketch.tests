@@ -25,6 +25,37 @@ test "a place that can't be read is not taken for a name" {
   expect parse("dot at {place}\n#") fails Unreadable { line_number: 1, problem: :bad_place }
 }
 
+test "however a place is worded, the sketch goes there or the heading is refused" {
+  name = each("", "cross ", "cross, ", "cross,", "cross (", "cross\u{a0}", "十字\u{3000}", "十字")
+  lead = each("", "at ", "At ", "AT ", "on ", "@")
+  place = each(
+    "row 2, column 5",
+    "Row 2, Column 5",
+    "ROW 2 COLUMN 5",
+    "column 5, row 2",
+    "row 2, col 5",
+    "row2,column5",
+    "row: 2, column: 5",
+    "row\u{a0}2, column\u{a0}5",
+    "row ２, column ５",
+  )
+
+  sketches = parse("{name}{lead}{place}\n#") catch Unreadable(refusal) {
+    expect refusal == Unreadable { line_number: 1, problem: :bad_place }
+    return
+  }
+
+  expect sketches[0].corner == Square { row: 1, column: 4 }
+}
+
+test "a name may have rows, columns and numbers in it, as a summary's headings do" {
+  name =
+    each("top row", "row of 3", "arrow 2", "2 columns", "Sun At Noon", "AT × 2 (3x3, 5 squares)")
+  expect read("{name}\n#") == [(name, none, "#")]
+  expect read("row 1 dot at row 2, column 5\n#")
+    == [("row 1 dot", Square { row: 1, column: 4 }, "#")]
+}
+
 test "mistakes are refused with their line" {
   expect parse("a\n#\n#x") fails Unreadable { line_number: 3, problem: :bad_mark }
   expect parse("\t#") fails Unreadable { line_number: 1, problem: :bad_mark }
