@@ -4,6 +4,7 @@
 //     .#.
 //     ###
 //     .#.
+import unicode
 import ./pattern { Pattern }
 import ./shape { Shape, Square, start_together }
 
@@ -80,9 +81,24 @@ fn parse_heading(heading: Str, line_number: Int) -> Draft {
   if at < words.size {
     draft.corner = parse_place(words[at + 1..].join(" "))
       else fail Unreadable { line_number, problem: :bad_place }
+  } else if names_a_line(name) {
+    fail Unreadable { line_number, problem: :bad_place }
   }
 
   draft
+}
+
+// A heading such as "At Row 2" was meant as a place. If it passed for a name, the sketch would
+// quietly go somewhere else.
+fn names_a_line(heading: Str) -> Bool {
+  plain = unicode.nfkc(heading).lower_ascii()
+  ["row", "column"].any(noun => {
+    parts = plain.split_text(noun).list()
+    any at in 1..parts.size {
+      parts[at - 1].bytes.last() is not some('a'..='z')
+        and parts[at].trim_chars(ascii_set(" :")).get(0) is some('0'..='9')
+    }
+  })
 }
 
 fn parse_place(place: Str) -> Square? {
