@@ -121,6 +121,15 @@ test "a sketch with no place left is refused" with scenarios {
   expect_stop("1x1", "#\n\n#", 1, "a 1x1 patch has no place left for sketch 2")
 }
 
+test "different shapes that would begin on one square are refused with a line" with scenarios {
+  expect_stop(
+    "5x3",
+    "{Motif.cross.drawing}\n\n{Motif.bridge.drawing}",
+    1,
+    "no arrangement fits a 5x3 patch; one attempt ends in a conflict on column 4: sketch 1 at row 1, column 1 starts it with a gap, but sketch 2 at row 1, column 1 with a stitch",
+  )
+}
+
 test "giving up has its own exit code" with scenarios {
   expect_stop(
     "5x5 --tries 5",
