@@ -235,7 +235,10 @@ fn Trial.expect_refusal(self, refusal: Refusal) {
     :no_room(index) => {
       lines = @wishes[index].motif.drawing.lines()
       places = (@height - lines.size + 1) * (@width - lines[0].size + 1)
-      expect @wishes[index].corner is none and places < @wishes.size
+
+      // Only copies that want the same place can crowd each other out with no line in dispute.
+      copies = @wishes.count(wish => wish.motif == @wishes[index].motif)
+      expect @wishes[index].corner is none and places == 1 and copies > 1
     }
     :unstitchable(_, _) | :gave_up =>
       panic("every motif can be stitched, and there are tries to spare")
@@ -291,6 +294,15 @@ test "every pair of motifs on a 7x5 patch, a 7x9 one and a 9x7 one matches the m
   (width, height) = each((7, 5), (7, 9), (9, 7))
   wishes = [each(Motif.all), each(Motif.all)].map(motif => Wish { motif, corner: none })
   Trial { width, height, wishes }.expect_model()
+}
+
+test "a motif that fills its patch matches the model, with any other before or after it" {
+  set_time_limit(120s)
+  filling = Wish { motif: each(Motif.all), corner: none }
+  lines = filling.motif.drawing.lines()
+  other = Wish { motif: each(Motif.all), corner: each(none, (0, 0), (0, 1), (0, 2)) }
+  wishes = each([filling, other], [other, filling])
+  Trial { width: lines[0].size, height: lines.size, wishes }.expect_model()
 }
 
 test "a patch takes as many copies as the model says, and no more" {
