@@ -206,7 +206,8 @@ fn explain(request: Request, fixed: [Demand]) -> Refusal {
   panic("the search would have found these places")
 }
 
-// Returns the place that isn't taken where the fewest of a shape's stitches are ruled out.
+// Returns the place where the fewest of a shape's stitches are ruled out. It passes over a place
+// where the shape is stitched already, for a sketch that has taken it.
 fn best_corner(patch: Patch, forced: Forced, taken: Set<Square>, shape: Shape) -> Square? {
   claim if result is some(corner) { shape.lies_on(patch, corner) }
 
@@ -215,10 +216,9 @@ fn best_corner(patch: Patch, forced: Forced, taken: Set<Square>, shape: Shape) -
   for row in 0..=patch.height - shape.height {
     for column in 0..=patch.width - shape.width {
       corner = Square { row, column }
-      if taken.has(shape.first_square(corner)) { continue }
       missing = outline.count(edge => forced.rules_out(moved(edge, corner)))
-      if missing == 0 { return corner }
-      if missing < fewest { (best, fewest) = (corner, missing) }
+      if missing == 0 and not taken.has(shape.first_square(corner)) { return corner }
+      if 0 < missing < fewest { (best, fewest) = (corner, missing) }
     }
   }
 
