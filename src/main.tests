@@ -86,6 +86,15 @@ test "sketches that conflict wherever they go are refused with a line too" with 
   )
 }
 
+test "a dot that fits inside either of two clashing sketches isn't blamed" with scenarios {
+  expect_stop(
+    "5x5",
+    "#\n\n{Motif.flower.drawing}\n\n{Motif.lattice.drawing}",
+    1,
+    "no arrangement fits a 5x5 patch; one attempt ends in a conflict on row 1: sketch 2 at row 1, column 1 starts it with a stitch, but sketch 3 at row 1, column 1 with a gap",
+  )
+}
+
 test "a sketch that can't be stitched is refused" with scenarios {
   expect_stop(
     "9x9",
