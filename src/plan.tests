@@ -376,6 +376,52 @@ test "with few tries, a plan is the best or says that it may not be, and a refus
   }
 }
 
+// Keeps the wishes whose bits are set. The two bits after theirs keep the rows and the columns.
+fn Trial.part(self, bits: Int) -> Trial {
+  var wishes = List<Wish>()
+  for index, wish in @wishes {
+    if (bits >> index) % 2 == 1 { wishes.push(wish) }
+  }
+
+  Trial {
+    ..self,
+    wishes,
+    rows: if (bits >> @wishes.size) % 2 == 1 { @rows } else { "." },
+    columns: if (bits >> @wishes.size) / 2 == 1 { @columns } else { "." },
+  }
+}
+
+// Some part of the trial is impossible, and giving up either side of the conflict would mend it.
+fn Trial.expect_fair_blame(self) {
+  _ = plan(@request()) catch Refusal(refusal) {
+    :conflict_anywhere(Disagreement { first, second }) = refusal else return
+    sides = [first, second].map(demand => match demand.source {
+      :given => 1 << (@wishes.size + Int(demand.line.direction))
+      :sketch(index, _) => 1 << index
+    })
+
+    expect any bits in 0..4 << @wishes.size {
+      sides.all(side => bits & side != 0)
+        and @part(bits).best_symmetry() is none
+        and sides.all(side => @part(bits - side).best_symmetry() is not none)
+    }
+
+    return
+  }
+}
+
+test "of any three motifs, only those that are part of the conflict are blamed" {
+  set_time_limit(120s)
+  fitting = Motif.all.filter(motif => motif.drawing.lines().size <= 5)
+  wishes = List.filled_by(3, _ => Wish { motif: each(fitting), corner: none })
+  Trial { width: 7, height: 5, wishes }.expect_fair_blame()
+}
+
+test "sketches with places and given starts are only blamed if they're part of the conflict" {
+  set_time_limit(120s)
+  random_trial(each(0..600)).expect_fair_blame()
+}
+
 type RoomySide = Int where 20 <= it <= 31
 
 test "each sketch is a region of its own in the catalog" (
