@@ -12,7 +12,8 @@
   sketches on a tight patch can take too long to settle. So the command gives up after `--tries` dead
   ends. It says that it gave up, with an exit code of its own, and doesn't call that a conflict.
 - **Which line is blamed when sketches have no places?** They may disagree on a different line in
-  each arrangement. The message says that none fits, and gives the conflict in one of them.
+  each arrangement. The message says that none fits, and gives the conflict in one of them. It names
+  two sides, though it may take three or more sketches together to make the request impossible.
 
 ## Rules that must always hold
 1. Every row and column alternates stitch and gap, from one end to the other.
@@ -34,6 +35,11 @@
   right, then top to bottom. Each of these searches has its own `--tries`. If one gives up and a
   later one finds places that don't mirror both ways, the guide comes with a warning on standard
   error, and the exit code is 0.
+- When no arrangement fits, the sketches and given starts that the rest would conflict without are
+  set aside, and are never blamed. That search has its own `--tries`, and where those run out, the
+  refusal may name a sketch that isn't at fault.
+- The only refusal of an arrangement that names no line is "no place left". It means that a sketch as
+  large as the patch has the same outline as another.
 - A region's size leaves out the regions inside it, which are counted separately.
 - If nothing is forced in one direction, its lines are filled as by `--seed 0`.
 - In a heading, the last word `at` begins the place, so a name that has that word needs a place too.

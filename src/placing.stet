@@ -81,6 +81,11 @@ pub fn place(patch: Patch, forced: Forced, sketches: [Sketch], tries: Int) -> Pl
   Placement { outcome: search(patch, forced, sketches, [false, false], tries), gave_up_on_mirror }
 }
 
+// Returns false if there are places, or if the tries ran out.
+pub fn is_hopeless(patch: Patch, forced: Forced, sketches: [Sketch], tries: Int) -> Bool {
+  search(patch, forced, sketches, [false, false], tries) is :impossible
+}
+
 fn search(
   patch: Patch,
   forced: Forced,

@@ -1,5 +1,5 @@
 // Turns what a stitcher asks for into a pattern, or says why there's none.
-part plan_rules, plan_proofs
+part plan_blame, plan_rules, plan_proofs
 
 import random
 import ./fill
@@ -29,7 +29,7 @@ pub type Refusal =
   | unstitchable(index: Int, line: Line)  // It disagrees with itself, on this line of its drawing.
   | off_patch(index: Int)
   | conflict(Disagreement)
-  | conflict_anywhere(Disagreement)  // No places would do, and this is what stops the best ones.
+  | conflict_anywhere(Disagreement)  // No places would do, and this is what stops one attempt.
   | no_room(index: Int)  // Every place for it is taken by another sketch of the same shape.
   | gave_up
 
@@ -54,7 +54,7 @@ pub fn plan(request: Request) -> Plan {
     :placed(corners) => stitched(request, corners, placement.gave_up_on_mirror)
     :impossible => {
       proof nothing_else_was_ruled_out(request, fixed, settled)
-      fail explain(request, fixed)
+      fail explain(request, fixed, culprits(request, fixed))
     }
     :gave_up => fail Refusal.gave_up
   }
@@ -183,19 +183,19 @@ fn filled_starts(patch: Patch, forced: Forced, direction: Direction, seed: Int?)
   fill.complete(starts, echoed else fill.shuffle(starts.size, edit rng))
 }
 
-// Finds a line to blame when the sketches can't all be placed. It gives each sketch in turn its
-// best place, until one of them disagrees even there.
-fn explain(request: Request, fixed: [Demand]) -> Refusal {
+// Finds a line to blame when the parties can't all be satisfied. It gives each of their sketches in
+// turn its best place, until one of them disagrees even there.
+fn explain(request: Request, fixed: [Demand], parties: Set<Party>) -> Refusal {
   proved require all_fit(request), every demand in fixed { was_made(request, demand) }
   claim is_true_of(request, result) and result is not :gave_up
 
-  var so_far = copy fixed, taken = Set<Square>()
-  for sketch in request.sketches {
+  var so_far = made_by(parties, fixed), taken = Set<Square>()
+  for sketch in sketches_of(parties, request) {
     if sketch.corner is some(corner) { taken.add(sketch.shape.first_square(corner)) }
   }
 
   for index, sketch in request.sketches {
-    if sketch.corner is not none { continue }
+    if sketch.corner is not none or not parties.has(:sketch(index)) { continue }
     forced = deduce(so_far) catch e { return :conflict_anywhere(e) }
     corner = best_corner(request.patch, forced, taken, sketch.shape) else return :no_room(index)
     taken.add(sketch.shape.first_square(corner))
