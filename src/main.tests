@@ -232,3 +232,12 @@ test "every shape in a summary can be sketched, and is then found" with scenario
     }
   })
 }
+
+test "a tall shape from a narrow patch's summary can be sketched on that patch" with scenarios {
+  with_tool(() => {
+    write_file("in", Motif.tower.drawing)
+    listed = run_command("3x5 in -o guide.svg").stdout
+    write_file("in", listed.split_text("\n\n").list()[2])
+    expect run_command("3x5 in -o guide.svg").stderr == ""
+  })
+}
