@@ -13,6 +13,7 @@ pub data Entry { shape: Shape, regions: List<Region> }
 // Returns the entries with the largest shape first.
 pub fn catalog(pattern: Pattern) -> List<Entry> {
   claim every entry in result { entry.lists_regions_of(pattern) }
+  claim every entry in result { entry.is_drawn_as_it_lies() }
   claim every square: Square {
     if is_in_enclosure(pattern, square) {
       any entry in result { has_square(entry.regions, square) }

@@ -68,6 +68,11 @@ spec fn Entry.lists_regions_of(self, pattern: Pattern) -> Bool {
   }
 }
 
+// The entry's shape is the same way up as one of its regions, so it can be stitched as it's drawn.
+spec fn Entry.is_drawn_as_it_lies(self) -> Bool {
+  any region in @regions { shapes.is_shifted(region.squares, @shape.squares) }
+}
+
 // No region of one entry is a copy of a region of the other, or shares a square with it.
 spec fn Entry.has_nothing_like(self, other: Entry) -> Bool {
   every region in @regions {

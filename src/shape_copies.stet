@@ -31,7 +31,7 @@ pub spec fn are_copies(one: [Square], other: [Square]) -> Bool {
 }
 
 // The squares are `from`, moved but not turned.
-spec fn is_shifted(from: [Square], to: [Square]) -> Bool {
+pub spec fn is_shifted(from: [Square], to: [Square]) -> Bool {
   any motion: Motion { motion.turn == upright and motion.maps(from, to) }
 }
 
