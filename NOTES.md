@@ -41,6 +41,7 @@
 - The only refusal of an arrangement that names no line is "no place left". It means that a sketch as
   large as the patch has the same outline as another.
 - A region's size leaves out the regions inside it, which are counted separately.
+- A catalog entry is drawn the way up that its first region lies, in reading order.
 - If nothing is forced in one direction, its lines are filled as by `--seed 0`.
 - In a heading, the last word `at` begins the place, so a name that has that word needs a place too.
   So does a name that numbers a row or a column, as in `At Row 2`: it's refused as a misworded place.

@@ -48,7 +48,25 @@ pub fn catalog(pattern: Pattern) -> List<Entry> {
     groups_have_nothing_alike(all, entry, other)
   }
 
+  for edit entry in entries { entry.turn_as_it_lies() }
   entries
+}
+
+// Sketches aren't turned to fit, so a drawing only serves as one if it's a way up that the patch
+// has.
+fn Entry.turn_as_it_lies(edit self) {
+  proved require @regions.size > 0
+  proved require every region in @regions { are_copies(region.squares, @shape.squares) }
+  claim @regions == old @regions and @is_drawn_as_it_lies()
+  claim every region in @regions { are_copies(region.squares, @shape.squares) }
+
+  spec before = @shape
+  @shape = Shape(@regions[0].squares)
+  proof shapes.copies_are_mutual(@regions[0].squares, before.squares)
+  proof shapes.copy_of_a_copy(before.squares, @regions[0].squares, @shape.squares)
+  prove every region in @regions { are_copies(region.squares, @shape.squares) } by {
+    shapes.copy_of_a_copy(region.squares, before.squares, @shape.squares)
+  }
 }
 
 fn grouped(take found: List<Region>) -> Map<Shape, List<Region>> {

@@ -224,7 +224,8 @@ fn Sample.expect_cards_match_chart(self) {
     shape = Shape(squares)
     regions = @entries[index].regions
     expect squares == shape.squares and moves(outline.get("d")).sorted() == border(squares)
-    expect regions.all(region => Shape(region.squares).canonical() == shape)
+    expect shape == Shape(regions[0].squares)
+    expect regions.all(region => Shape(region.squares).canonical() == shape.canonical())
     expect count.text == "{name} × {regions.size.with_commas()}"
     expect size.text.starts_with(
       "{shape.width}x{shape.height}, {squares.size.with_commas()} square"

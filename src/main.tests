@@ -224,11 +224,15 @@ test "a saved guide comes with a summary" with scenarios {
 
 test "every shape in a summary can be sketched, and is then found" with scenarios {
   with_tool(() => {
-    listed = run_command("40x40 --seed {each(0..4)} -o guide.svg").stdout
+    size = each("40x40", "11x33")
+    listed = run_command("{size} --seed {each(0..4)} -o guide.svg").stdout
     for entry in listed.split_text("\n\n").list()[2..] {
       drawing = entry.lines()[1..].join("\n")
       write_file("in", drawing)
-      expect run_command("40x40 in -o guide.svg").stdout.contains(")\n{drawing}\n")
+      parts = run_command("{size} in -o guide.svg").stdout.split_text("\n\n").list()
+      letters = parts[0].split_text(" is shape ").list()[1].cut(',').0
+      found = parts.first_where(part => part.starts_with("{letters} × ")) else panic("no entry")
+      expect sketch.parse(found)[0].shape.canonical() == sketch.parse(drawing)[0].shape.canonical()
     }
   })
 }
