@@ -32,6 +32,8 @@ fn clear(request: Request, fixed: [Demand], suspects: [Party], edit accused: Set
 }
 
 fn made_by(parties: Set<Party>, fixed: [Demand]) -> List<Demand> {
+  claim every demand in result { fixed.has(demand) }
+
   fixed.filter(demand => match demand.source {
     :given => parties.has(:given(demand.line.direction))
     :sketch(index, _) => parties.has(:sketch(index))
