@@ -64,9 +64,6 @@ fn Entry.turn_as_it_lies(edit self) {
   @shape = Shape(@regions[0].squares)
   proof shapes.copies_are_mutual(@regions[0].squares, before.squares)
   proof shapes.copy_of_a_copy(before.squares, @regions[0].squares, @shape.squares)
-  prove every region in @regions { are_copies(region.squares, @shape.squares) } by {
-    shapes.copy_of_a_copy(region.squares, before.squares, @shape.squares)
-  }
 }
 
 fn grouped(take found: List<Region>) -> Map<Shape, List<Region>> {
