@@ -8,9 +8,13 @@
   that crosses it has a stitch on one side and a gap on the other. So on an even side the mirror runs
   through the squares just left of (or above) the middle, and the last line has no partner.
 - **May a sketch be turned to make it fit?** Taken as no: it appears the way up that it was drawn.
+- **Does a drawing's margin count toward its place?** Taken as no: the place is that of the first row
+  and the first column that have a `#`. The other reading would let a stitcher place a shape by drawing
+  the cloth around it.
 - **How long may the search for places take?** Packing shapes is a hard problem, and a dozen large
   sketches on a tight patch can take too long to settle. So the command gives up after `--tries` dead
   ends. It says that it gave up, with an exit code of its own, and doesn't call that a conflict.
+  Asking for a few more copies than fit can end that way too, as 17 single squares on 7x7 do.
 - **Which line is blamed when sketches have no places?** They may disagree on a different line in
   each arrangement. The message says that none fits, and gives the conflict in one of them. It names
   two sides, though it may take three or more sketches together to make the request impossible.

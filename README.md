@@ -24,7 +24,8 @@ give a `--seed`.
 ## Sketches
 
 Draw each shape with `#`, and put a blank line between them. A heading may name the shape, and may say
-where its top left corner goes. Without a place, it goes wherever it fits.
+where its top left corner goes, not counting any margin of dots. Without a place, it goes wherever it
+fits. It's never turned.
 
     // Lines like this one are comments.
     flower
@@ -56,16 +57,17 @@ catalog, before those are drawn. They don't show that a run ends, or that it doe
 - **Stitches.** Every row and column begins as its start says, and alternates to its end.
 - **Sketches.** A pattern that's found has every start that you gave. Every sketch is on the patch and
   stitched all the way around, at the place that's reported. This relies on the check below.
-- **Refusals.** If sketches are refused, no pattern on that patch has them all along with the starts
-  that you gave. Giving up isn't a refusal, and never happens if every sketch has a place.
+- **Refusals.** If sketches are refused, no pattern on that patch has them all, the way up that you
+  drew them, along with the starts that you gave. Giving up isn't a refusal, and never happens if every
+  sketch has a place.
 - **What a refusal names.** In a conflict, both sides are starts that you gave or that the named
   sketches need at the named places, and they start the named line differently. A sketch that's said
   to disagree with itself does so on the named line, and one that's said not to fit doesn't.
 - **Free lines.** A line is called forced just when you gave its start, or a sketch's outline runs
   along it. Every other line starts the same way as its mirror image, if it has one.
 - **The catalog.** Every enclosed region is counted exactly once, and nothing else is. Two regions
-  share an entry just when one is a moved, turned or mirrored copy of the other, and the entry's shape
-  is such a copy too.
+  share an entry just when one is a moved, turned or mirrored copy of the other. The entry's shape is
+  such a copy too, and is the same way up as one of them.
 
 The claims are on `plan` and `catalog`, and their terms are in src/plan_rules.stet and
 src/catalog_rules.stet.
@@ -84,10 +86,12 @@ nothing.
 - That the pattern mirrors as well as any could, unless you're warned that the tries ran out. This, the
   refusals and the forced lines are compared with trying every pattern on patches of up to 64 squares,
   with lopsided sketches, repeated ones and given starts.
-- Which sketch is named when a patch has no place left.
+- That when no arrangement fits, the sketches that are named are part of the trouble, and not just in
+  the way at the places that were tried. With too few `--tries`, they may not be.
+- That a refusal only says "no place left", and names no line, when two copies need the very same place.
 - The guide, which is read back and compared with the pattern: its stitches, line numbers, start
   marks, shading, letters, gold edges and catalog cards, and that they fit on the page. No test
-  renders it.
+  renders it, and a very long name runs off the page.
 - Reading sketches and options, and the text of the summary and the refusals, counts included.
 
 The catalog is also compared with a separate plain version, on every 5x5 pattern and on larger random
