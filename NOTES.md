@@ -1,23 +1,7 @@
 # Notes
 
 ## Open questions about the spec
-- **Is the patch's border stitched?** Taken as yes. A size counts squares, so a 5x3 patch has 6
-  columns and 4 rows, and a shape may lie against the border. The border closes nothing where it has
-  a gap.
-- **What is "symmetrically" on an even side?** No pattern can mirror about a line, because every line
-  that crosses it has a stitch on one side and a gap on the other. So on an even side the mirror runs
-  through the squares just left of (or above) the middle, and the last line has no partner.
-- **May a sketch be turned to make it fit?** Taken as no: it appears the way up that it was drawn.
-- **Does a drawing's margin count toward its place?** Taken as no: the place is that of the first row
-  and the first column that have a `#`. The other reading would let a stitcher place a shape by drawing
-  the cloth around it.
-- **How long may the search for places take?** Packing shapes is a hard problem, and a dozen large
-  sketches on a tight patch can take too long to settle. So the command gives up after `--tries` dead
-  ends. It says that it gave up, with an exit code of its own, and doesn't call that a conflict.
-  Asking for a few more copies than fit can end that way too, as 17 single squares on 7x7 do.
-- **Which line is blamed when sketches have no places?** They may disagree on a different line in
-  each arrangement. The message says that none fits, and gives the conflict in one of them. It names
-  two sides, though it may take three or more sketches together to make the request impossible.
+None.
 
 ## Rules that must always hold
 1. Every row and column alternates stitch and gap, from one end to the other.
@@ -30,15 +14,27 @@
 6. The guide draws exactly the stitches and the regions of the pattern that it lists.
 
 ## Other rules
+- The patch's border is stitched. A size counts squares, so a 5x3 patch has 6 columns and 4 rows, and
+  a shape may lie against the border. The border closes nothing where it has a gap.
+- On an even side, the mirror runs through the squares just left of (or above) the middle, and the
+  last line has no partner. No pattern can mirror about a line, because every line that crosses it has
+  a stitch on one side and a gap on the other.
+- A sketch appears the way up that it was drawn, and is never turned to make it fit.
+- A drawing's margin doesn't count toward its place, which is that of the first row and the first
+  column that have a `#`.
 - A sketch asks for its outline. That outline decides the stitches inside it, so a solid drawing may
   come out with other shapes nested in it. A hole that's drawn has to be one of those.
 - A sketch is one piece, joined through the sides of its squares.
 - Each sketch with no place gets a closed shape of its own, which may be nested in another. Two
   sketches that are given the same place may share one.
+- The search for places gives up after `--tries` dead ends, with exit code 3, and doesn't call that a
+  conflict. Many copies of one shape can end that way too, as 17 single squares on 7x7 do.
 - Places are tried from the middle outward. Those that mirror both ways come first, then left to
   right, then top to bottom. Each of these searches has its own `--tries`. If one gives up and a
   later one finds places that don't mirror both ways, the guide comes with a warning on standard
   error, and the exit code is 0.
+- When no arrangement fits, the message says so, and the line that it blames comes from one attempt.
+  It names two sides, though it may take three or more sketches to make the request impossible.
 - When no arrangement fits, the sketches and given starts that the rest would conflict without are
   set aside, and are never blamed. That search has its own `--tries`, and where those run out, the
   refusal may name a sketch that isn't at fault.
