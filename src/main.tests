@@ -167,6 +167,22 @@ test "a mistake in the file is reported with its line" with scenarios {
   expect_stop("9x9", "#\n\nlonely", 2, "in:3: this sketch has no # in it")
 }
 
+const no_blank_line =
+  "a drawing has only #, dots and spaces, and a blank line goes before a heading"
+
+test "a mistyped row is refused, and doesn't split its drawing" with scenarios {
+  expect_stop("9x9", ".#.\n{each("XXX", "＃＃＃")}\n.#.\n", 2, "in:2: {no_blank_line}")
+}
+
+test "a comment isn't the blank line before a heading" with scenarios {
+  expect_stop(
+    "9x9",
+    "cross\n.#.\n###\n.#.\n// And a small one.\ndot\n#\n",
+    2,
+    "in:6: {no_blank_line}",
+  )
+}
+
 test "a place that's worded another way is refused, and not dropped" with scenarios {
   expect_stop(
     "11x11",
