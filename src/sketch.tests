@@ -68,6 +68,63 @@ test "mistakes are refused with their line" {
   expect parse(each("a\n#.#", "a\n#.\n.#")) fails Unreadable { line_number: 1, problem: :in_pieces }
 }
 
+// Every row begins with a #, so any number of them make one piece.
+table Typed | text: Str {
+  short_row | "#"
+  long_row  | "##"
+  bad_row   | "#x"
+  words     | "XXX"
+  blank     | ""
+  comment   | "// Mine."
+}
+
+fn every_file(max_lines: Int) -> List<List<Typed>> {
+  if max_lines == 0 { return [[]] }
+  shorter = every_file(max_lines - 1)
+  var files: List<List<Typed>> = [[]]
+  for first in Typed.all {
+    for rest in shorter { files.push([first] + rest) }
+  }
+
+  files
+}
+
+data WrongLine { line_number: Int }
+
+// What the stitcher meant: the lines between blank ones are one sketch, and only the first of them
+// may be a name. Fails with the first line that's wrong.
+fn meant(lines: [Typed]) -> List<(Text?, Square?, Text)> {
+  numbered = List.filled_by(lines.size, index => (index + 1, lines[index]))
+  written = numbered.filter(line => line.1 != :comment)
+  var sketches = List<(Text?, Square?, Text)>()
+  for block in written.split_where(line => line.1 == :blank) {
+    (top, first) = block.first() else continue
+    rows = if first == :words { block[1..] } else { block }
+    if rows.is_empty() or rows[0].1 == :words { fail WrongLine { line_number: top } }
+    for (line_number, row) in rows {
+      if row is :bad_row | :words { fail WrongLine { line_number } }
+    }
+
+    width = if rows.any(row => row.1 == :long_row) { 2 } else { 1 }
+    name: Text? = if first == :words { first.text } else { none }
+    sketches.push((name, none, rows.map(row => row.1.text.pad_end(width, '.')).join("/")))
+  }
+
+  sketches
+}
+
+test "every drawing is read whole, as one sketch, or the line that's wrong is named" {
+  for lines in every_file(6) {
+    text = lines.map(line => line.text).join("\n")
+    sketches = meant(lines) catch wrong {
+      expect parse(text) fails Unreadable { line_number: wrong.line_number, .. }
+      continue
+    }
+
+    expect read(text) == sketches
+  }
+}
+
 test "any text is read or refused" (text: Text) {
   _ = parse(text) catch _ {}
 }
