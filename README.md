@@ -27,6 +27,10 @@ Draw each shape with `#`, and put a blank line between them. A heading may name 
 where its top left corner goes, not counting any margin of dots. Without a place, it goes wherever it
 fits. It's never turned.
 
+A heading needs a blank line between it and the drawing above, and a comment doesn't count as one. So
+a mistyped row, such as `XXX`, is refused with its line's number. But a mistyped first row with no `#`
+can't be told from a name, and is taken for one, so check the names in the summary or on the guide.
+
     // Lines like this one are comments.
     flower
     ..#..

@@ -66,7 +66,7 @@ fn written(wishes: [Wish]) -> Text {
         ""
       }
 
-      "{place}\n{wish.motif.drawing}\n"
+      "{place}\n{wish.motif.drawing}\n\n"
     })
     .join("")
 }

@@ -32,6 +32,7 @@ pub table Problem | message: Str {
   bad_mark        | "a drawing has only # for the shape, and . or a space for the cloth around it"
   bad_name        | "a name can't have control characters"
   bad_place       | "a place is written as in: cross at row 2, column 5"
+  no_blank_line   | "a drawing has only #, dots and spaces, and a blank line goes before a heading"
   no_squares      | "this sketch has no # in it"
   in_pieces       | "this sketch is in several pieces, so draw each as a sketch of its own"
 }
@@ -59,6 +60,11 @@ pub fn parse(text: Str) -> List<Sketch> {
       current.add_row(line.trim_end(), line_number)
       draft = current
     } else {
+      // Words just below a drawing may be a mistyped row of it.
+      if not content.is_empty() and draft is some(above) and above.row_count > 0 {
+        fail Unreadable { line_number, problem: :no_blank_line }
+      }
+
       if draft.take() is some(done) { sketches.push(done.finish()) }
       if not content.is_empty() { draft = parse_heading(content, line_number) }
     }

@@ -2,8 +2,8 @@ fn read(text: Str) -> List<(Text?, Square?, Text)> {
   parse(text).map(sketch => (sketch.name, sketch.corner, sketch.shape.drawing().join("/")))
 }
 
-test "a blank line or a heading begins the next sketch" {
-  expect read("// Mine.\nbig cross\n.#.\n###\n.#.\n\n#\nbar\n##")
+test "a blank line begins the next sketch" {
+  expect read("// Mine.\nbig cross\n.#.\n###\n.#.\n\n#\n\nbar\n##")
     == [("big cross", none, ".#./###/.#."), (none, none, "#"), ("bar", none, "##")]
   expect read(each("", "\n \n", "// Nothing yet.")).is_empty()
 }
