@@ -183,6 +183,29 @@ test "a comment isn't the blank line before a heading" with scenarios {
   )
 }
 
+// Returns the summary of a 3x3 patch that a cross fills, with these notes.
+fn cross_summary(notes: Str) -> Text {
+  "rows     0110\n  forced ^^^^\ncolumns  0110\n  forced ^^^^\n{notes}\n\n"
+    + "1 closed shape of 1 kind\n\nA × 1 (3x3, 5 squares)\n.#.\n###\n.#.\n"
+}
+
+test "a file whose lines end in a bare CR keeps its sketches" with scenarios {
+  with_tool(() => {
+    write_file("in", "{each("// Mine.\r", "")}cross\r.#.\r###\r.#.\r")
+    expect run_command("3x3 in -o guide.svg")
+      == CommandResult { stdout: cross_summary("sketch 1 (cross) is shape A, at row 1, column 1") }
+  })
+}
+
+test "a mistake's line is counted over any mix of line ends" with scenarios {
+  expect_stop(
+    "9x9",
+    "// Mine.\rcross\r\n.#.\n#x#\r.#.\r",
+    2,
+    "in:4: a drawing has only # for the shape, and . or a space for the cloth around it",
+  )
+}
+
 test "a place that's worded another way is refused, and not dropped" with scenarios {
   expect_stop(
     "11x11",
