@@ -125,6 +125,29 @@ test "every drawing is read whole, as one sketch, or the line that's wrong is na
   }
 }
 
+type Answer = sketches(List<Sketch>) | refused(Unreadable)
+
+fn answer(text: Str) -> Answer {
+  :sketches(parse(text) catch Unreadable(refusal) { return :refused(refusal) })
+}
+
+test "the kind of line ends makes no difference to the sketches, or to a refusal and its line" {
+  for lines in every_file(4) {
+    expected = answer(lines.map(line => line.text).join("\n"))
+    var texts: List<Text> = ["", "\u{feff}"]
+    for line in lines {
+      begun = texts.map(text => text + line.text)
+      texts = begun.flat_map(text => {
+        // An LF straight after a CR would be part of the same line end.
+        ends = ["\r", "\r\n", "\n"].filter(end => end != "\n" or not text.ends_with("\r"))
+        ends.map(end => text + end)
+      })
+    }
+
+    for text in texts { expect answer(text) == expected }
+  }
+}
+
 test "any text is read or refused" (text: Text) {
   _ = parse(text) catch _ {}
 }
