@@ -25,7 +25,7 @@ give a `--seed`.
 
 Draw each shape with `#`, and put a blank line between them. A heading may name the shape, and may say
 where its top left corner goes, not counting any margin of dots. Without a place, it goes wherever it
-fits. It's never turned.
+fits. It's never turned. Lines may end in LF, CR LF or a bare CR, in any mix.
 
 A heading needs a blank line between it and the drawing above, and a comment doesn't count as one. So
 a mistyped row, such as `XXX`, is refused with its line's number. But a mistyped first row with no `#`

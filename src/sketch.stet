@@ -49,8 +49,10 @@ type Draft {
 }
 
 pub fn parse(text: Str) -> List<Sketch> {
+  // `lines` doesn't end a line at a bare CR.
+  lf_text = text.trim_prefix("\u{feff}").replace("\r\n", "\n").replace("\r", "\n")
   var sketches = List<Sketch>(), draft: Draft? = none
-  for index, line in text.trim_prefix("\u{feff}").lines() {
+  for index, line in lf_text.lines() {
     line_number = index + 1
     content = line.trim()
     if content.starts_with("//") { continue }
