@@ -215,6 +215,28 @@ test "a place that's worded another way is refused, and not dropped" with scenar
   )
 }
 
+test "a place given as two numbers is refused, whatever the capitals of its at" with scenarios {
+  expect_stop(
+    "9x9",
+    "cross {each("at", "At")} 2,5\n.#.\n###\n.#.\n",
+    2,
+    "in:1: a place is written as in: cross at row 2, column 5",
+  )
+}
+
+test "a name may have At and a number in it, if a place follows" with scenarios {
+  with_tool(() => {
+    placed = "at row 1, column 1\n.#.\n###\n.#.\n"
+    write_file("in", "// Mine.\ncross {placed}\n// The same place.\nSun At 5 {placed}")
+    notes = """
+      sketch 1 (cross) is shape A, at row 1, column 1
+      sketch 2 (Sun At 5) is shape A, at row 1, column 1
+      """
+
+    expect run_command("3x3 in -o guide.svg") == CommandResult { stdout: cross_summary(notes) }
+  })
+}
+
 test "the sketches are never overwritten" with scenarios {
   with_tool(() => {
     write_file("in", "#")
