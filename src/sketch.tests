@@ -48,6 +48,35 @@ test "however a place is worded, the sketch goes there or the heading is refused
   expect sketches[0].corner == Square { row: 1, column: 4 }
 }
 
+// Every list of up to `max_size` of these choices.
+fn every_list<T: Copy>(choices: [T], max_size: Int) -> List<List<T>> {
+  if max_size == 0 { return [[]] }
+  shorter = every_list(choices, max_size - 1)
+  var lists: List<List<T>> = [[]]
+  for first in choices {
+    for rest in shorter { lists.push([first] + rest) }
+  }
+
+  lists
+}
+
+test "with no place, a heading is refused just when a word At comes right before a number" {
+  ats: List<Text> = ["At", "AT", "aT"]
+  numbers: List<Text> = ["5", "2,5", "2nd", "２，５"]
+  others: List<Text> = ["Sun", "Cat", "At5", "(At", "B2", "-5"]
+  space = each(" ", "\u{a0}", "\u{3000}")
+  for words in every_list(ats + numbers + others, 3)[1..] {
+    name = words.join(space)
+    if any at in 1..words.size { ats.has(words[at - 1]) and numbers.has(words[at]) } {
+      expect parse("{name}\n#") fails Unreadable { line_number: 1, problem: :bad_place }
+    } else {
+      expect read("{name}\n#") == [(name, none, "#")]
+    }
+
+    expect read("{name} at row 2, column 5\n#") == [(name, Square { row: 1, column: 4 }, "#")]
+  }
+}
+
 test "a name may have rows, columns and numbers in it, as a summary's headings do" {
   name =
     each("top row", "row of 3", "arrow 2", "2 columns", "Sun At Noon", "AT × 2 (3x3, 5 squares)")
@@ -78,17 +107,6 @@ table Typed | text: Str {
   comment   | "// Mine."
 }
 
-fn every_file(max_lines: Int) -> List<List<Typed>> {
-  if max_lines == 0 { return [[]] }
-  shorter = every_file(max_lines - 1)
-  var files: List<List<Typed>> = [[]]
-  for first in Typed.all {
-    for rest in shorter { files.push([first] + rest) }
-  }
-
-  files
-}
-
 data WrongLine { line_number: Int }
 
 // What the stitcher meant: the lines between blank ones are one sketch, and only the first of them
@@ -114,7 +132,7 @@ fn meant(lines: [Typed]) -> List<(Text?, Square?, Text)> {
 }
 
 test "every drawing is read whole, as one sketch, or the line that's wrong is named" {
-  for lines in every_file(6) {
+  for lines in every_list(Typed.all, 6) {
     text = lines.map(line => line.text).join("\n")
     sketches = meant(lines) catch wrong {
       expect parse(text) fails Unreadable { line_number: wrong.line_number, .. }
@@ -132,7 +150,7 @@ fn answer(text: Str) -> Answer {
 }
 
 test "the kind of line ends makes no difference to the sketches, or to a refusal and its line" {
-  for lines in every_file(4) {
+  for lines in every_list(Typed.all, 4) {
     expected = answer(lines.map(line => line.text).join("\n"))
     var texts: List<Text> = ["", "\u{feff}"]
     for line in lines {
