@@ -44,7 +44,8 @@ None.
 - A catalog entry is drawn the way up that its first region lies, in reading order.
 - If nothing is forced in one direction, its lines are filled as by `--seed 0`.
 - In a heading, the last word `at` begins the place, so a name that has that word needs a place too.
-  So does a name that numbers a row or a column, as in `At Row 2`: it's refused as a misworded place.
+- In the rule about `At` before a number, any kind of space ends a word, and a digit may be of any
+  script, so `十字　At　２，５` is refused too.
 - A refusal leaves an earlier guide as it was, and the guide is never saved over the sketches.
 - A side can be up to 16,777,216 squares, which is only what the arithmetic holds. Memory runs out
   first, at about 75 bytes a square.

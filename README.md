@@ -27,6 +27,10 @@ Draw each shape with `#`, and put a blank line between them. A heading may name 
 where its top left corner goes, not counting any margin of dots. Without a place, it goes wherever it
 fits. It's never turned. Lines may end in LF, CR LF or a bare CR, in any mix.
 
+Write a place just as in `cross at row 2, column 1`. A heading with no place is refused as a misworded
+one if it numbers a row or a column, or has the word `at`, with any capitals, right before a word that
+begins with a digit, as in `cross At 2,5`. Other wordings, such as `cross @ 2,5`, may pass as names.
+
 A heading needs a blank line between it and the drawing above, and a comment doesn't count as one. So
 a mistyped row, such as `XXX`, is refused with its line's number. But a mistyped first row with no `#`
 can't be told from a name, and is taken for one, so check the names in the summary or on the guide.

@@ -89,7 +89,7 @@ fn parse_heading(heading: Str, line_number: Int) -> Draft {
   if at < words.size {
     draft.corner = parse_place(words[at + 1..].join(" "))
       else fail Unreadable { line_number, problem: :bad_place }
-  } else if names_a_line(name) {
+  } else if names_a_line(name) or has_at_before_number(name) {
     fail Unreadable { line_number, problem: :bad_place }
   }
 
@@ -107,6 +107,14 @@ fn names_a_line(heading: Str) -> Bool {
         and parts[at].trim_chars(ascii_set(" :")).get(0) is some('0'..='9')
     }
   })
+}
+
+// So was one such as "cross At 2,5".
+fn has_at_before_number(heading: Str) -> Bool {
+  words = unicode.words(heading)
+  any index in 1..words.size {
+    words[index - 1].equals_no_case_ascii("at") and unicode.is_digit(words[index].char_list()[0])
+  }
 }
 
 fn parse_place(place: Str) -> Square? {
