@@ -1,7 +1,7 @@
 // These read the picture back, and compare it with what it should show.
 import ./catalog { catalog }
 import ./forced { Demand }
-import ./helpers { Motif }
+import ./helpers { Motif, long_name }
 import ./pattern { Patch }
 import ./plan { Request }
 import ./shape { Shape }
@@ -319,4 +319,53 @@ test "each sketch is edged where it's said to be, and has the letter that's said
   }
 
   expect moves(drawn.chart().of_class("sketched")[0].get("d")).sorted() == edges.sorted()
+}
+
+// The widths of ' ' to '~' at 12px, in the wider of DejaVu Sans and Liberation Sans, as Chromium
+// measured them.
+const ascii_widths: List<F64> = [
+  3.8, 4.8, 5.5, 10.1, 7.6, 11.4, 9.4, 3.3, 4.7, 4.7, 6.0, 10.1, 3.8, 4.3, 3.8, 4.0, 7.6, 7.6,
+  7.6, 7.6, 7.6, 7.6, 7.6, 7.6, 7.6, 7.6, 4.0, 4.0, 10.1, 10.1, 10.1, 6.7, 12.2, 8.2, 8.2, 8.7,
+  9.2, 8.0, 7.3, 9.3, 9.0, 3.5, 6.0, 8.0, 6.7, 10.4, 9.0, 9.4, 8.0, 9.4, 8.7, 8.0, 7.3, 8.8, 8.2,
+  11.9, 8.2, 8.0, 8.2, 4.7, 4.0, 4.7, 10.1, 6.7, 6.0, 7.4, 7.6, 6.6, 7.6, 7.4, 4.2, 7.6, 7.6, 3.3,
+  3.3, 6.9, 3.3, 11.7, 7.6, 7.3, 7.6, 7.6, 4.9, 6.3, 4.7, 7.6, 7.1, 9.8, 7.1, 7.1, 6.3, 7.6, 4.0,
+  7.6, 10.1,
+]
+
+fn measured_width(char: Char) -> F64 {
+  match char {
+    ' '..='~' => ascii_widths[Int(char) - 32]
+    'ぁ'..='鿿' => 12.0  // Japanese is set in squares.
+    else => panic("{char} wasn't measured")
+  }
+}
+
+// Each note is there in full, on lines of its own that are on the page and clear of all else.
+fn Sample.expect_readable_notes(self) {
+  left = @listing().placement()[0]
+  var notes = wording.sketch_lines(@sketches, @made, @entries).reversed()
+  var unread: Text = "", above = 0.0
+  for line in @listing().named("text")[1..] {
+    shown = line.text.replace("&lt;", "<").replace("&amp;", "&")
+    if unread.is_empty() {
+      unread = notes.pop() else panic("a line is no part of a note")
+    }
+
+    expect not shown.is_empty() and unread.starts_with(shown)
+    unread = unread.trim_prefix(shown).trim_start()
+
+    right = left + shown.char_list().sum(char => measured_width(char))
+    expect line.get("x") == "" and right < @page.number("width")
+    expect line.number("y") - above >= 16.0
+    above = line.number("y")
+  }
+
+  expect unread.is_empty() and notes.is_empty()
+  expect @listing().named("g").all(card => card.placement()[1] > above + 4.0)
+  @expect_room()
+}
+
+test "a long name doesn't push its note off the page" {
+  name = each("{long_name}", "左膝のすり切れた所に白い糸で刺す大きな柿の花".repeat(4))
+  sample(3, 3, 0, "{name}\n{Motif.cross.drawing}").expect_readable_notes()
 }

@@ -22,6 +22,8 @@ pub fn random_pattern(patch: Patch, seed: Int) -> Pattern {
   Pattern { patch, rows, columns: fill.shuffle(patch.width + 1, edit rng) }
 }
 
+pub const long_name = "the big persimmon flower that goes over the worn part of the left knee, just under the old darn, in white"
+
 // Shapes that can be stitched. The last three are the smallest that differ from their mirror
 // images: left to right, top to bottom, and both ways.
 pub table Motif | drawing: Str {

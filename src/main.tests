@@ -1,6 +1,6 @@
 // These tests run the real main on a simulated machine.
 import server/scenarios { CommandResult, read_file, run_command, write_file }
-import ./helpers { Motif }
+import ./helpers { Motif, long_name }
 
 fn with_tool(scene: fn()) { scenarios.run(main, autostart: false, scene) }
 
@@ -234,6 +234,15 @@ test "a name may have At and a number in it, if a place follows" with scenarios 
       """
 
     expect run_command("3x3 in -o guide.svg") == CommandResult { stdout: cross_summary(notes) }
+  })
+}
+
+test "the summary keeps a long note on one line" with scenarios {
+  with_tool(() => {
+    write_file("in", "{long_name}\n.#.\n###\n.#.\n")
+    expect run_command("3x3 in -o guide.svg") == CommandResult {
+      stdout: cross_summary("sketch 1 ({long_name}) is shape A, at row 1, column 1"),
+    }
   })
 }
 
