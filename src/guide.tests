@@ -336,8 +336,22 @@ fn measured_width(char: Char) -> F64 {
   match char {
     ' '..='~' => ascii_widths[Int(char) - 32]
     'ぁ'..='鿿' => 12.0  // Japanese is set in squares.
+    '\u{301}' => 0.0     // An accent goes over the letter before it.
+    'Щ' => 13.1
+    '🌸' => 15.0
+    'Ǆ' => 17.1
+    '‱' => 20.8  // Those fonts have nothing wider.
     else => panic("{char} wasn't measured")
   }
+}
+
+fn unescaped(text: Str) -> Text {
+  text
+    .replace("&lt;", "<")
+    .replace("&gt;", ">")
+    .replace("&quot;", "\"")
+    .replace("&#39;", "'")
+    .replace("&amp;", "&")
 }
 
 // Each note is there in full, on lines of its own that are on the page and clear of all else.
@@ -346,7 +360,7 @@ fn Sample.expect_readable_notes(self) {
   var notes = wording.sketch_lines(@sketches, @made, @entries).reversed()
   var unread: Text = "", above = 0.0
   for line in @listing().named("text")[1..] {
-    shown = line.text.replace("&lt;", "<").replace("&amp;", "&")
+    shown = unescaped(line.text)
     if unread.is_empty() {
       unread = notes.pop() else panic("a line is no part of a note")
     }
@@ -368,4 +382,60 @@ fn Sample.expect_readable_notes(self) {
 test "a long name doesn't push its note off the page" {
   name = each("{long_name}", "左膝のすり切れた所に白い糸で刺す大きな柿の花".repeat(4))
   sample(3, 3, 0, "{name}\n{Motif.cross.drawing}").expect_readable_notes()
+}
+
+table Piece | text: Str {
+  word      | "knee "
+  narrow    | "i"
+  wide      | "W"
+  escaped   | "<&"
+  accented  | "e\u{301}"
+  cyrillic  | "Щ"
+  japanese  | "柿の花"
+  emoji     | "🌸"
+  digraph   | "Ǆ"
+  widest    | "‱"
+}
+
+type Repeats = Int where 1 <= it <= 90
+type Pieces = List<(Piece, Repeats)> where it.size <= 6
+
+test "all of every note can be read, whatever its name is made of" (
+  first: Pieces,
+  second: Pieces,
+  width: SmallSide,
+) {
+  // A name of 30 characters or fewer is never broken, however wide they are.
+  names = [first, second].map(pieces => {
+    "the patch on the left knee, with " + pieces.map(run => run.0.text.repeat(run.1)).join("")
+  })
+
+  sketches = "{names[0]}\n#\n\nshort\n#\n\n{names[1]}\n#\n\n#"
+  sample(3 * width + 4, 5, 0, sketches).expect_readable_notes()
+}
+
+test "all of a note can be read, wherever in it the page ends" {
+  text = each(Piece.all).text
+  for count in 31..150 {
+    sample(1, 1, 0, "{text.repeat(count)}\n#").expect_readable_notes()
+  }
+}
+
+test "all of a note can be read, whichever ASCII character fills it" {
+  for code in 33..127 {
+    char = Char(u8(code))
+    if char != '#' {
+      sample(1, 1, 0, "x{"{char}".repeat(200)}\n#").expect_readable_notes()
+    }
+  }
+}
+
+test "a name of 30 characters keeps its note on one line" {
+  name = each("W", "柿", "🌸", "e\u{301}").repeat(30)
+  drawn = sample(3, 3, 0, "{name} at row 1, column 1\n#\n\nat row 3, column 3\n#")
+  expect drawn.listing().named("text")[1..].map(line => (line.get("y"), line.text)) == [
+    ("22", "sketch 1 ({name}) is shape A, at row 1, column 1"),
+    ("40", "sketch 2 is shape A, at row 3, column 3"),
+  ]
+  expect drawn.listing().named("g")[0].get("transform") == "translate(0 54)"
 }
