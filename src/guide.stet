@@ -1,5 +1,7 @@
 // Draws the stitching guide as an SVG image: a chart of the patch, and below it the catalog.
 import markup
+import unicode
+import extra/ucd/breaks
 import ./catalog { Entry }
 import ./pattern { Direction, Edge, Line, Pattern, Start }
 import ./plan { Plan, moved }
@@ -27,14 +29,18 @@ const card_width = 134
 const card_height = 160
 const picture_size = 100
 
+// A name of up to this many characters never has its note broken.
+const short_name_size = 30
+
 pub fn draw(sketches: [Sketch], plan: Plan, entries: [Entry]) -> Text {
   patch = plan.pattern.patch
   width = max(min_page_width, 2 * (margin + label_width) + patch.width * square_size)
   chart_left = (width - patch.width * square_size) / 2
   chart_top = heading_height + label_width
   catalog_top = chart_top + patch.height * square_size + 2 * margin
-  notes = wording.sketch_lines(sketches, plan, entries)
-  (listing, catalog_height) = catalog_section(entries, notes, width - 2 * margin)
+  catalog_width = width - 2 * margin
+  notes = note_lines(sketches, plan, entries, catalog_width)
+  (listing, catalog_height) = catalog_section(entries, notes, catalog_width)
   height = catalog_top + catalog_height + margin
   page: Html = """
     <svg xmlns="http://www.w3.org/2000/svg" width="{width}" height="{height}" viewBox="0 0 {width} {height}">
@@ -103,6 +109,35 @@ fn shading(entry: Entry, index: Size) -> Html {
 }
 
 fn shade(index: Size) -> Text { shades[index % shades.size] }
+
+// Returns the sketches' notes, broken into lines that fit this width.
+fn note_lines(sketches: [Sketch], plan: Plan, entries: [Entry], width: Int) -> List<Text> {
+  var lines = List<Text>()
+  for index, note in wording.sketch_lines(sketches, plan, entries) {
+    if sketches[index].name is some(name) and unicode.grapheme_count(name) > short_name_size {
+      rows = breaks.wrap_with_measure(note, F64(width), text => F64(text_room(text)))
+      lines.append(rows.map(row => row.to_text()))
+    } else {
+      lines.push(note)
+    }
+  }
+
+  lines
+}
+
+fn text_room(text: Str) -> Int { text.char_list().sum(char => char_room(char)) }
+
+// The pixels to allow for a character of a note. The viewer chooses the font, so these are enough
+// for a wide one, such as DejaVu Sans, at the style's 12px.
+fn char_room(char: Char) -> Int {
+  match char {
+    'm' | 'w' => 12
+    'a'..='z' | '0'..='9' | ' ' | ',' | '.' | '(' | ')' => 8
+    '!'..='ǃ' => 13                // The rest of ASCII, and most accented letters.
+    'Ά'..='ԯ' | 'ぁ'..='鿿' => 15  // Greek, Cyrillic, kana and kanji.
+    else => 24
+  }
+}
 
 // Returns the drawing and its height.
 fn catalog_section(entries: [Entry], notes: [Text], width: Int) -> (Html, Int) {

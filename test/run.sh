@@ -43,6 +43,12 @@ expect_text out '251,001 closed shapes of 1 kind'
 expect_exit 0 "$PROGRAM" 1001x1001 "$garden" --seed 1 -o guide.svg
 expect_text out 'sketch 3 (cross) is shape '
 
+# A name of a million letters with no spaces, in a file with bare CR line ends.
+{ head -c 1000000 /dev/zero | tr '\0' W; printf '\r#\r'; } > named
+expect_exit 0 "$PROGRAM" 1x1 named -o guide.svg
+[ "$(grep -c '>W\{1,56\}<' guide.svg)" -gt 17000 ] || { echo "the note wasn't broken"; exit 1; }
+expect_text guide.svg 'column 1<'
+
 expect_exit 2 "$PROGRAM" 9x9 missing
 expect_text err 'no such file or folder'
 
