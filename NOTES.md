@@ -1,7 +1,9 @@
 # Notes
 
 ## Open questions about the spec
-None.
+- **May a short name's note be broken if it doesn't fit?** Taken as no, since a guide whose names have
+  30 characters or fewer has to stay as it is. So about 30 emoji, or symbols as wide as `‱`, can still
+  push the end of a note off a narrow page, depending on the font. That's an exception to rule 9.
 
 ## Rules that must always hold
 1. Every row and column alternates stitch and gap, from one end to the other.
@@ -12,6 +14,9 @@ None.
 5. The catalog counts each enclosed region once. Turned and mirrored copies share an entry, and
    different shapes never do.
 6. The guide draws exactly the stitches and the regions of the pattern that it lists.
+7. Every drawing in my file is read whole, as one sketch, or I'm told the line that's wrong.
+8. The kind of line ends in my file makes no difference to the answer.
+9. I can read all of every sketch's note on the guide.
 
 ## Other rules
 - The patch's border is stitched. A size counts squares, so a 5x3 patch has 6 columns and 4 rows, and
@@ -42,6 +47,9 @@ None.
   large as the patch has the same outline as another.
 - A region's size leaves out the regions inside it, which are counted separately.
 - A catalog entry is drawn the way up that its first region lies, in reading order.
+- A name's length counts the characters that a person sees, so a letter with its accents is one.
+- A long note is broken at spaces where it can be, and otherwise between characters. The room that's
+  allowed for each character is generous, so a line may end well short of the page's edge.
 - If nothing is forced in one direction, its lines are filled as by `--seed 0`.
 - In a heading, the last word `at` begins the place, so a name that has that word needs a place too.
 - In the rule about `At` before a number, any kind of space ends a word, and a digit may be of any

@@ -27,14 +27,6 @@ Draw each shape with `#`, and put a blank line between them. A heading may name 
 where its top left corner goes, not counting any margin of dots. Without a place, it goes wherever it
 fits. It's never turned. Lines may end in LF, CR LF or a bare CR, in any mix.
 
-Write a place just as in `cross at row 2, column 1`. A heading with no place is refused as a misworded
-one if it numbers a row or a column, or has the word `at`, with any capitals, right before a word that
-begins with a digit, as in `cross At 2,5`. Other wordings, such as `cross @ 2,5`, may pass as names.
-
-A heading needs a blank line between it and the drawing above, and a comment doesn't count as one. So
-a mistyped row, such as `XXX`, is refused with its line's number. But a mistyped first row with no `#`
-can't be told from a name, and is taken for one, so check the names in the summary or on the guide.
-
     // Lines like this one are comments.
     flower
     ..#..
@@ -56,6 +48,17 @@ two, and you get:
 The exit code is 1 for such a refusal, 2 for a bad option or file, and 3 if the search for places gave
 up, in which case a higher `--tries` may settle it. If only the search for places that mirror gave up,
 you get a less symmetric guide, and a warning that says so.
+
+Write a place just as in `cross at row 2, column 1`. A heading with no place is refused as a misworded
+one if it numbers a row or a column, or has the word `at`, with any capitals, right before a word that
+begins with a digit, as in `cross At 2,5`. Other wordings, such as `cross @ 2,5`, may pass as names.
+
+A heading needs a blank line between it and the drawing above, and a comment doesn't count as one. So
+a mistyped row, such as `XXX`, is refused with its line's number. But a mistyped first row with no `#`
+can't be told from a name, and is taken for one, so check the names in the summary or on the guide.
+
+The guide and the summary have a note on where each sketch went. If a name has more than 30
+characters, the guide breaks its note over lines to fit the page. The summary keeps it on one.
 
 ## What's proved
 
@@ -99,8 +102,13 @@ nothing.
 - That a refusal only says "no place left", and names no line, when two copies need the very same place.
 - The guide, which is read back and compared with the pattern: its stitches, line numbers, start
   marks, shading, letters, gold edges and catalog cards, and that they fit on the page. No test
-  renders it, and a very long name runs off the page.
-- Reading sketches and options, and the text of the summary and the refusals, counts included.
+  renders it.
+- That all of each note is on the page, going by the widths of DejaVu Sans and Liberation Sans, and
+  square Japanese characters. A much wider font or symbol could still overflow, and so could a name of
+  30 characters or fewer that's all emoji or wide symbols.
+- Reading sketches and options, and the text of the summary and the refusals, counts included. Every
+  file of up to six lines of six kinds is compared with a plain model, and those of up to four are read
+  with every mix of line ends.
 
 The catalog is also compared with a separate plain version, on every 5x5 pattern and on larger random
 ones, and with published theorems about hitomezashi loops.
