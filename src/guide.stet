@@ -1,13 +1,13 @@
 // Draws the stitching guide as an SVG image: a chart of the patch, and below it the catalog.
 import markup
 import unicode
-import extra/ucd/breaks
 import ./catalog { Entry }
 import ./pattern { Direction, Edge, Line, Pattern, Start }
 import ./plan { Plan, moved }
 import ./shape { Square }
 import ./sketch { Sketch }
 import ./wording
+import ./wrap { wrap }
 
 const style: Html = embed "guide_style.svg"
 
@@ -115,28 +115,13 @@ fn note_lines(sketches: [Sketch], plan: Plan, entries: [Entry], width: Int) -> L
   var lines = List<Text>()
   for index, note in wording.sketch_lines(sketches, plan, entries) {
     if sketches[index].name is some(name) and unicode.grapheme_count(name) > short_name_size {
-      rows = breaks.wrap_with_measure(note, F64(width), text => F64(text_room(text)))
-      lines.append(rows.map(row => row.to_text()))
+      lines.append(wrap(note, width))
     } else {
       lines.push(note)
     }
   }
 
   lines
-}
-
-fn text_room(text: Str) -> Int { text.char_list().sum(char => char_room(char)) }
-
-// The pixels to allow for a character of a note. The viewer chooses the font, so these are enough
-// for a wide one, such as DejaVu Sans, at the style's 12px.
-fn char_room(char: Char) -> Int {
-  match char {
-    'm' | 'w' => 12
-    'a'..='z' | '0'..='9' | ' ' | ',' | '.' | '(' | ')' => 8
-    '!'..='ǃ' => 13                // The rest of ASCII, and most accented letters.
-    'Ά'..='ԯ' | 'ぁ'..='鿿' => 15  // Greek, Cyrillic, kana and kanji.
-    else => 24
-  }
 }
 
 // Returns the drawing and its height.
