@@ -1,13 +1,12 @@
 # Notes
 
 ## Open questions about the spec
-- **May a short name's note be broken if it doesn't fit?** Taken as no, since a guide whose names have
-  30 characters or fewer has to stay as it is. So about 30 emoji, or symbols as wide as `‱`, can still
-  push the end of a note off a narrow page, depending on the font. That's an exception to rule 9.
+None.
 
 ## Rules that must always hold
 1. Every row and column alternates stitch and gap, from one end to the other.
-2. Every shape that I sketched is on my patch, closed, and where I put it if I gave it a place.
+2. Every shape that I sketched is on my patch, closed, and where I put it if I gave it a place. If
+   `--nearest` changed my drawing, that goes for the new shape, as it was laid over the drawing.
 3. If my sketches conflict, I get no guide, and I'm told a line that they really disagree on. Sketches
    that can all be stitched are never called conflicting.
 4. A line that nothing forces starts the same way as its mirror image.
@@ -17,6 +16,10 @@
 7. Every drawing in my file is read whole, as one sketch, or I'm told the line that's wrong.
 8. The kind of line ends in my file makes no difference to the answer.
 9. I can read all of every sketch's note on the guide.
+10. A changed shape can always be stitched, and none that the rules of `--nearest` allow is nearer to
+    my drawing.
+11. My drawing is changed only if I asked and it can't be stitched, and then I'm shown exactly which
+    squares changed.
 
 ## Other rules
 - The patch's border is stitched. A size counts squares, so a 5x3 patch has 6 columns and 4 rows, and
@@ -47,6 +50,8 @@
   large as the patch has the same outline as another.
 - A region's size leaves out the regions inside it, which are counted separately.
 - A catalog entry is drawn the way up that its first region lies, in reading order.
+- Any note may be broken to keep it on the page. One whose name has 30 characters or fewer stays on
+  one line if it's sure to fit there.
 - A name's length counts the characters that a person sees, so a letter with its accents is one.
 - A long note is broken at spaces where it can be, and otherwise between characters. The room that's
   allowed for each character is generous, so a line may end well short of the page's edge.
@@ -54,6 +59,12 @@
 - In a heading, the last word `at` begins the place, so a name that has that word needs a place too.
 - In the rule about `At` before a number, any kind of space ends a word, and a digit may be of any
   script, so `十字　At　２，５` is refused too.
+- Without `--nearest`, a refusal suggests it for any drawing of up to 13x13 that disagrees with itself,
+  even one that doesn't fit the patch.
+- With `--nearest`, the sketch that's refused is the first in the file that doesn't fit or is too large
+  to change. If it's both, it's refused for not fitting, with the size and place that it was drawn with.
+- A drawing that only disagrees with itself around a hole is changed too, by filling its holes.
+- A changed shape that mirrors does so about its own middle, which needn't be the drawing's.
 - A refusal leaves an earlier guide as it was, and the guide is never saved over the sketches.
 - A side can be up to 16,777,216 squares, which is only what the arithmetic holds. Memory runs out
   first, at about 75 bytes a square.
