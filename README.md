@@ -57,8 +57,8 @@ A heading needs a blank line between it and the drawing above, and a comment doe
 a mistyped row, such as `XXX`, is refused with its line's number. But a mistyped first row with no `#`
 can't be told from a name, and is taken for one, so check the names in the summary or on the guide.
 
-The guide and the summary have a note on where each sketch went. If a name has more than 30
-characters, the guide breaks its note over lines to fit the page. The summary keeps it on one.
+The guide and the summary have a note on where each sketch went. The guide breaks a note over
+lines if it might not fit the page. The summary keeps it on one.
 
 ## What's proved
 
@@ -104,8 +104,7 @@ nothing.
   marks, shading, letters, gold edges and catalog cards, and that they fit on the page. No test
   renders it.
 - That all of each note is on the page, going by the widths of DejaVu Sans and Liberation Sans, and
-  square Japanese characters. A much wider font or symbol could still overflow, and so could a name of
-  30 characters or fewer that's all emoji or wide symbols.
+  square Japanese characters. A much wider font or symbol could still overflow.
 - Reading sketches and options, and the text of the summary and the refusals, counts included. Every
   file of up to six lines of six kinds is compared with a plain model, and those of up to four are read
   with every mix of line ends.

@@ -7,7 +7,7 @@ import ./plan { Plan, moved }
 import ./shape { Square }
 import ./sketch { Sketch }
 import ./wording
-import ./wrap { wrap }
+import ./wrap { fits, wrap }
 
 const style: Html = embed "guide_style.svg"
 
@@ -29,7 +29,7 @@ const card_width = 134
 const card_height = 160
 const picture_size = 100
 
-// A name of up to this many characters never has its note broken.
+// A name of up to this many characters only has its note broken if it might leave the page.
 const short_name_size = 30
 
 pub fn draw(sketches: [Sketch], plan: Plan, entries: [Entry]) -> Text {
@@ -114,14 +114,16 @@ fn shade(index: Size) -> Text { shades[index % shades.size] }
 fn note_lines(sketches: [Sketch], plan: Plan, entries: [Entry], width: Int) -> List<Text> {
   var lines = List<Text>()
   for index, note in wording.sketch_lines(sketches, plan, entries) {
-    if sketches[index].name is some(name) and unicode.grapheme_count(name) > short_name_size {
-      lines.append(wrap(note, width))
-    } else {
-      lines.push(note)
-    }
+    lines.append(broken(note, sketches[index], width))
   }
 
   lines
+}
+
+// Breaks what's said of a sketch into lines. One that's left whole may run into the margin.
+fn broken(words: Str, sketch: Sketch, width: Int) -> List<Text> {
+  has_long_name = sketch.name is some(name) and unicode.grapheme_count(name) > short_name_size
+  if has_long_name or not fits(words, width + margin) { wrap(words, width) } else { [words] }
 }
 
 // Returns the drawing and its height.

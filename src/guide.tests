@@ -405,9 +405,9 @@ test "all of every note can be read, whatever its name is made of" (
   second: Pieces,
   width: SmallSide,
 ) {
-  // A name of 30 characters or fewer is never broken, however wide they are.
+  opening = each("", "the patch on the left knee, with ")
   names = [first, second].map(pieces => {
-    "the patch on the left knee, with " + pieces.map(run => run.0.text.repeat(run.1)).join("")
+    opening + pieces.map(run => run.0.text.repeat(run.1)).join("")
   })
 
   sketches = "{names[0]}\n#\n\nshort\n#\n\n{names[1]}\n#\n\n#"
@@ -416,7 +416,7 @@ test "all of every note can be read, whatever its name is made of" (
 
 test "all of a note can be read, wherever in it the page ends" {
   text = each(Piece.all).text
-  for count in 31..150 {
+  for count in 1..150 {
     sample(1, 1, 0, "{text.repeat(count)}\n#").expect_readable_notes()
   }
 }
@@ -430,8 +430,21 @@ test "all of a note can be read, whichever ASCII character fills it" {
   }
 }
 
-test "a name of 30 characters keeps its note on one line" {
-  name = each("W", "柿", "🌸", "e\u{301}").repeat(30)
+test "a short name of wide symbols doesn't push its note off the page" {
+  drawn = sample(3, 3, 0, "{each("‱", "🌸").repeat(30)}\n#")
+  expect drawn.listing().named("text")[1..].size > 1
+  drawn.expect_readable_notes()
+}
+
+test "no line is taken to fit in less than its measured width" {
+  for code in 32..127 {
+    char = Char(u8(code))
+    expect not fits("{char}".repeat(100), (measured_width(char) * 100.0).to_int_clamped(0, 9999))
+  }
+}
+
+test "a name of 30 characters keeps its note on one line, if it's sure to fit" {
+  name = each("W", "柿", "e\u{301}").repeat(30)
   drawn = sample(3, 3, 0, "{name} at row 1, column 1\n#\n\nat row 3, column 3\n#")
   expect drawn.listing().named("text")[1..].map(line => (line.get("y"), line.text)) == [
     ("22", "sketch 1 ({name}) is shape A, at row 1, column 1"),

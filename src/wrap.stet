@@ -28,6 +28,23 @@ pub fn wrap(text: Str, width: Int) -> List<Text> {
   lines
 }
 
+// Returns true if the text is sure to fit on one line of this width.
+pub fn fits(text: Str, width: Int) -> Bool {
+  text.char_list().sum(char => close_room(char)) <= width
+}
+
+// Allows less than `char_room` where that's safe, so that a line that fits isn't broken needlessly.
+fn close_room(char: Char) -> Int {
+  match char {
+    '\u{300}'..='\u{32f}' => 0  // An accent goes over or under the letter before it.
+    ' ' | ',' | '.' | 'i' | 'j' | 'l' => 4
+    '(' | ')' | 'f' | 'r' | 't' => 5
+    'M' | 'W' | 'ά'..='ώ' | 'а'..='џ' | 'ぁ'..='鿿' => 12
+    'A'..='Z' => 10
+    else => char_room(char)
+  }
+}
+
 fn text_room(text: Str) -> Int { text.char_list().sum(char => char_room(char)) }
 
 // The pixels to allow for a character. The viewer chooses the font, so these are enough for a wide
