@@ -2,6 +2,7 @@
 import random
 import ./fill
 import ./pattern { Patch, Pattern, Start }
+import ./shape { Shape, Square }
 
 // Builds a pattern from its starts, where 1 is a stitch.
 pub fn pattern_of(rows: Str, columns: Str) -> Pattern {
@@ -36,4 +37,74 @@ pub table Motif | drawing: Str {
   fish          | "..#....\n.###.#.\n#######\n.###.#.\n..#...."
   bell          | "..#..\n.###.\n..#..\n.###.\n##.##\n.###.\n..#.."
   kite          | "..#....\n.###.#.\n#######\n.###.#.\n..#....\n.###...\n..#...."
+}
+
+// Returns every shape of up to this size whose outline is one loop of stitches. It tries every way
+// to sew from the shape's first square, and knows nothing of how loops.stet finds them.
+pub fn sewn_shapes(width: Int, height: Int) -> List<Shape> {
+  var shapes = List<Shape>()
+  for first_column in 0..width {
+    var needle = Needle {
+      first_column,
+      rows: List.filled(height + 1, none),
+      columns: List.filled(width + 1, none),
+    }
+
+    needle.rows[0] = first_column % 2
+    needle.sew_column(0, first_column + 1, edit shapes)
+  }
+
+  shapes
+}
+
+// Once a line has a stitch, all of its stitches are at even places, or all are at odd ones.
+type Needle {
+  first_column: Int,
+  rows: List<Int?>,
+  columns: List<Int?>,
+  left_sides: List<Square> = [],  // the square to the right of each stitch along a column
+}
+
+fn Needle.sew_column(edit self, row: Int, column: Int, edit shapes: List<Shape>) {
+  if row == 0 and column < @first_column { return }
+  before = @columns[column]
+  for (along, next) in [(row - 1, row - 1), (row, row + 1)] {
+    if 0 <= next < @rows.size and (before is none or before == along % 2) {
+      @columns[column] = along % 2
+      @left_sides.push(Square { row: along, column })
+      @sew_row(next, column, edit shapes)
+      _ = @left_sides.pop()
+    }
+  }
+
+  @columns[column] = before
+}
+
+fn Needle.sew_row(edit self, row: Int, column: Int, edit shapes: List<Shape>) {
+  if row == 0 and column == @first_column {
+    // The same shape further right isn't another.
+    if @columns[0] is not none { shapes.push(shape_between(@left_sides.sorted())) }
+    return
+  }
+
+  before = @rows[row]
+  for (along, next) in [(column - 1, column - 1), (column, column + 1)] {
+    if 0 <= next < @columns.size and (before is none or before == along % 2) {
+      @rows[row] = along % 2
+      @sew_column(row, next, edit shapes)
+    }
+  }
+
+  @rows[row] = before
+}
+
+// In reading order, the stitches go into the shape and out of it by turns.
+fn shape_between(left_sides: [Square]) -> Shape {
+  Shape(left_sides.chunks(2).list().flat_map(pair => {
+    (first, end) = (pair[0], pair[1])
+    List.filled_by(end.column - first.column, step => Square {
+      ..first,
+      column: first.column + step,
+    })
+  }))
 }
