@@ -101,3 +101,21 @@ pub fn Bitmap.squares(self) -> List<Square> {
 
   squares
 }
+
+pub fn Bitmap.add(edit self, square: Square) { @rows[square.row] |= column_bit(square.column) }
+
+// The caller leaves room, so that no square falls off the bitmap.
+pub fn Bitmap.moved(self, down: Int, right: Int) -> Bitmap {
+  var moved = Bitmap {}
+  for row in down..max_size { moved.rows[row] = @rows[row - down] >> right }
+  moved
+}
+
+// Counts the squares that only one of the two has.
+pub fn Bitmap.distance(self, other: Bitmap) -> Int {
+  var count = 0
+  for row, bits in @rows { count += (bits ^ other.rows[row]).count_ones() }
+  count
+}
+
+pub fn Bitmap.square_count(self) -> Int { @rows.sum(bits => bits.count_ones()) }

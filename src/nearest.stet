@@ -1,0 +1,88 @@
+// Finds the nearest shape to a drawing that can be stitched, by laying every loop over it.
+//
+// The work is done in a frame, which is the drawing with one more square on each side.
+import ./loops { Bitmap, Extent }
+import ./pattern { Patch }
+import ./shape { Shape, Square }
+import ./sketch { Sketch }
+
+pub const max_drawing_size = loops.max_size - 2
+
+// `offset` is how far the shape's top left lies below the drawing's, and to the right of it.
+data Laid { shape: Shape, offset: Square }
+
+// The frame's rows or columns that a shape may lie on, from `first` up to but not including `end`.
+type Span { first: Int, end: Int, extent: Extent }
+
+pub fn is_within_limit(drawing: Shape) -> Bool {
+  drawing.width <= max_drawing_size and drawing.height <= max_drawing_size
+}
+
+// The drawing has to fit the patch and its place, so a single square will always do.
+fn nearest(patch: Patch, sketch: Sketch) -> Laid {
+  require is_within_limit(sketch.shape)
+
+  drawing = filled(sketch.shape)
+  down = Span(drawing.height, patch.height, sketch.corner?.row, mirrors_down(drawing))
+  across = Span(drawing.width, patch.width, sketch.corner?.column, mirrors_across(drawing))
+  var target = Bitmap {}
+  for square in drawing.squares {
+    target.add(Square { row: square.row + 1, column: square.column + 1 })
+  }
+
+  var best = Bitmap {}, fewest = Int.max_value()
+  for found in loops.all(down.extent, across.extent) {
+    for top in down.first..=down.end - found.height {
+      for left in across.first..=across.end - found.width {
+        laid = found.inside.moved(top, left)
+        distance = laid.distance(target)
+        if distance < fewest or (distance == fewest and wins_tie(laid, best)) {
+          (best, fewest) = (laid, distance)
+        }
+      }
+    }
+  }
+
+  squares = best.squares()
+  shape = Shape(squares)
+  left = squares[0].column - shape.squares[0].column
+  Laid { shape, offset: Square { row: squares[0].row - 1, column: left - 1 } }
+}
+
+// The one with more squares wins, or else the one that has the first square that they differ on.
+fn wins_tie(one: Bitmap, other: Bitmap) -> Bool {
+  (one.square_count(), one.rows[..]) > (other.square_count(), other.rows[..])
+}
+
+// `drawn` and `side` are the drawing's length and the patch's, and `place` is where it was put.
+fn Span.new(drawn: Int, side: Int, place: Int?, mirrors: Bool) -> Span {
+  first = if place == 0 { 1 } else { 0 }
+  end = if place == side - drawn { drawn + 1 } else { drawn + 2 }
+  Span { first, end, extent: Extent { longest: min(end - first, side), mirrors } }
+}
+
+// Returns the drawing with all the squares that can't be reached from its frame's edge.
+fn filled(drawing: Shape) -> Shape {
+  var enclosed = Set<Square>()
+  for row in -1..=drawing.height {
+    for column in -1..=drawing.width { enclosed.add(Square { row, column }) }
+  }
+
+  drawn = Set.of(drawing.squares)
+  var waiting: List<Square> = [Square { row: -1, column: -1 }]
+  while waiting.pop() is some(square) {
+    if not drawn.has(square) and enclosed.swap_remove(square) {
+      for (neighbor, _) in square.sides() { waiting.push(neighbor) }
+    }
+  }
+
+  Shape(enclosed.keys())
+}
+
+fn mirrors_down(shape: Shape) -> Bool {
+  shape == Shape(shape.squares.map(square => Square { ..square, row: -square.row }))
+}
+
+fn mirrors_across(shape: Shape) -> Bool {
+  shape == Shape(shape.squares.map(square => Square { ..square, column: -square.column }))
+}
