@@ -1,12 +1,18 @@
-// Finds the nearest shape to a drawing that can be stitched, by laying every loop over it.
+// Swaps a drawing that can't be stitched for the nearest shape that can, which it finds by laying
+// every loop over the drawing.
 //
 // The work is done in a frame, which is the drawing with one more square on each side.
+import ./change { Change }
 import ./loops { Bitmap, Extent }
 import ./pattern { Patch }
+import ./plan { Refusal, can_be_stitched }
 import ./shape { Shape, Square }
 import ./sketch { Sketch }
 
 pub const max_drawing_size = loops.max_size - 2
+
+// The sketch at this position can't be stitched, and is too large to be swapped.
+pub data TooLarge { index: Int }
 
 // `offset` is how far the shape's top left lies below the drawing's, and to the right of it.
 data Laid { shape: Shape, offset: Square }
@@ -16,6 +22,35 @@ type Span { first: Int, end: Int, extent: Extent }
 
 pub fn is_within_limit(drawing: Shape) -> Bool {
   drawing.width <= max_drawing_size and drawing.height <= max_drawing_size
+}
+
+// Like `plan`, this refuses the first sketch that's wrong by itself, so it checks that all fit.
+pub fn swap_unstitchable(patch: Patch, sketches: [Sketch]) -> List<Sketch> {
+  var stitchable = List<Sketch>()
+  for index, sketch in sketches {
+    if not sketch.fits(patch) { fail Refusal.off_patch(index) }
+    if can_be_stitched(sketch.shape) {
+      stitchable.push(sketch)
+    } else if is_within_limit(sketch.shape) {
+      stitchable.push(swapped(sketch, nearest(patch, sketch)))
+    } else {
+      fail TooLarge { index }
+    }
+  }
+
+  stitchable
+}
+
+fn swapped(sketch: Sketch, laid: Laid) -> Sketch {
+  Laid { shape, offset } = laid
+  Sketch {
+    name: sketch.name,
+    corner: sketch.corner.map(corner => {
+      Square { row: corner.row + offset.row, column: corner.column + offset.column }
+    }),
+    shape,
+    change: Change(sketch.shape, shape, offset),
+  }
 }
 
 // The drawing has to fit the patch and its place, so a single square will always do.

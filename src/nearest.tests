@@ -1,5 +1,5 @@
 import random
-import ./helpers { sewn_shapes }
+import ./helpers { Motif, sewn_shapes }
 import ./pattern { Line, Start }
 
 const roomy = Patch { width: 21, height: 21 }
@@ -35,6 +35,39 @@ test "the shape fits the patch, and stays on it if the drawing has a place" {
 test "a hole is filled even if it touches the outside at a corner" {
   expect filled(sketch.parse(".##\n#.#\n###")[0].shape).drawing() == [".##", "###", "###"]
   expect filled(sketch.parse("#.#\n#.#\n###")[0].shape).drawing() == ["#.#", "#.#", "###"]
+}
+
+fn swap_all(text: Str, patch: Patch = roomy) -> List<Sketch> {
+  swap_unstitchable(patch, sketch.parse(text))
+}
+
+test "a drawing that can be stitched is never changed, even if it has a hole or is large" {
+  text = "{each(Motif.all).drawing}\n\n{".#".repeat(9)}.\n{"#".repeat(19)}\n{".#".repeat(9)}."
+  expect swap_all(text) == sketch.parse(text)
+}
+
+test "a swapped sketch keeps its name, and its place moves with the new shape's corner" {
+  [block, bar] = swap_all("block at row 3, column 8\n##\n##\n\n###") else panic("two were drawn")
+  expect block.name == "block" and block.corner == Square { row: 1, column: 6 }
+  expect block.change?.drawing() == [".+.", "+##", ".#-"]
+  expect bar.corner is none and bar.change?.drawing() == [".+.", "###", ".+."]
+}
+
+test "a hole that can't be stitched is filled, and counts as added" {
+  [holed] = swap_all("...#...\n..###..\n.#####.\n##..###\n.#####.\n..###..\n...#...")
+    else panic("one was drawn")
+  expect holed.change?.drawing()
+    == ["...#...", "..###..", ".#####.", "##++###", ".#####.", "..###..", "...#..."]
+}
+
+test "the first sketch that doesn't fit or is too large is refused, and not fitting comes first" {
+  (wide, tall) = ("#".repeat(14), "#\n".repeat(14))
+  expect swap_all("##\n\n{each(wide, tall)}") fails TooLarge { index: 1 }
+  expect swap_all(wide, Patch { width: 13, height: 13 }) fails Refusal.off_patch(0)
+  expect swap_all("at row 1, column 21\n##") fails Refusal.off_patch(0)
+  expect swap_all("at row 22, column 1\n#\n\n{wide}") fails Refusal.off_patch(0)
+  expect swap_all("{wide}\n\nat row 22, column 1\n#") fails TooLarge { index: 0 }
+  expect swap_all(each(wide[1..], tall[2..]))[0].change is not none
 }
 
 // The model below works from the ticket's words, on drawings as text.

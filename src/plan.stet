@@ -144,6 +144,12 @@ fn demand_for(edge: Edge, index: Int, corner: Square) -> Demand {
   Demand { line: stitch.line, start: stitch.needed_start(), source: :sketch(index, corner) }
 }
 
+// Returns false if the shape disagrees with itself.
+pub fn can_be_stitched(shape: Shape) -> Bool {
+  _ = deduce(demands(shape, 0, Square { row: 0, column: 0 })) catch _ { return false }
+  true
+}
+
 fn check_alone(patch: Patch, sketch: Sketch, index: Int) {
   claim if succeeds { fits_alone(patch, sketch) }
   claim if fails Refusal(refusal) {
@@ -159,7 +165,7 @@ fn check_alone(patch: Patch, sketch: Sketch, index: Int) {
     fail Refusal.unstitchable(index, e.first.line)
   }
 
-  if not sketch.shape.fits(patch, sketch.corner else origin) { fail Refusal.off_patch(index) }
+  if not sketch.fits(patch) { fail Refusal.off_patch(index) }
 }
 
 fn filled(patch: Patch, forced: Forced, seed: Int?) -> Pattern {

@@ -5,11 +5,19 @@
 //     ###
 //     .#.
 import unicode
-import ./pattern { Pattern }
+import ./change { Change }
+import ./pattern { Patch, Pattern }
 import ./shape { Shape, Square, start_together }
 
-// `corner` is where the top left of the shape has to lie, if the stitcher chose.
-pub data Sketch { name: Text?, corner: Square?, shape: Shape }
+// `corner` is where the top left of the shape has to lie, if the stitcher chose. If her drawing was
+// swapped for another shape, `corner` and `shape` are the new one's, and `change` says how it
+// differs.
+pub data Sketch { name: Text?, corner: Square?, shape: Shape, change: Change? = none }
+
+// It fits the patch, at its place if it has one.
+pub fn Sketch.fits(self, patch: Patch) -> Bool {
+  @shape.fits(patch, @corner else Square { row: 0, column: 0 })
+}
 
 // Every sketch is closed at its corner. That's the place that it was given, or else one where it's
 // a shape of its own.
