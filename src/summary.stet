@@ -20,6 +20,12 @@ pub fn describe(sketches: [Sketch], plan: Plan, entries: [Entry]) -> Text {
   }
 
   lines.append(wording.sketch_lines(sketches, plan, entries))
+  for index, sketch in sketches {
+    change = sketch.change else continue
+    lines.push("\n{wording.change_caption(sketches, index, change)}")
+    lines.append(change.drawing())
+  }
+
   lines.push("\n{wording.catalog_total(entries)}")
   for index, entry in entries {
     lines.push("\n{wording.entry_count(entry, index)} ({wording.entry_size(entry)})")

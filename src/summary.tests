@@ -1,7 +1,9 @@
 import ./catalog { catalog }
+import ./nearest
 import ./pattern { Patch }
 import ./plan { Request }
 import ./shape { Square }
+import ./sketch
 
 fn drawn_squares(lines: [Str]) -> List<Square> {
   var squares = List<Square>()
@@ -33,4 +35,18 @@ test "the summary has the pattern's starts, and each entry's letter, count and d
     expect lines[0].starts_with("{Char(u8('A' + index))} × {entry.regions.size} (")
     expect drawn_squares(lines[1..]) == entry.shape.squares
   }
+}
+
+test "each changed sketch is pictured between the notes and the catalog, in order" {
+  patch = Patch { width: 11, height: 11 }
+  drawn =
+    sketch.parse("bar at row 2, column 1\n###\n\nat row 7, column 7\n#\n\nat row 9, column 9\n##")
+  sketches = nearest.swap_unstitchable(patch, drawn)
+  made = plan.plan(Request { patch, sketches, tries: 0 })
+  parts = describe(sketches, made, catalog(made.pattern)).split_text("\n\n").list()
+  expect parts[0].lines()[4..].map(note => note.split_text(" is shape ").list()[0])
+    == ["changed sketch 1 (bar)", "sketch 2", "changed sketch 3"]
+  expect parts[1] == "changed sketch 1 (bar): 2 added, 0 taken away\n.+.\n###\n.+."
+  expect parts[2] == "changed sketch 3: 0 added, 1 taken away\n#-"
+  expect parts[3].contains(" closed shapes of ")
 }

@@ -1,5 +1,6 @@
 // Names lines, sketches, shapes and refusals as a stitcher reads them, counting from 1.
 import ./catalog { Entry, find_entry }
+import ./change { Change }
 import ./forced { Demand, Disagreement }
 import ./pattern { Line }
 import ./plan { Plan, Refusal, Request }
@@ -11,11 +12,16 @@ pub fn line_name(line: Line) -> Text { "{line.direction.name} {line.index + 1}" 
 pub fn place_name(corner: Square) -> Text { "row {corner.row + 1}, column {corner.column + 1}" }
 
 pub fn sketch_name(sketches: [Sketch], index: Int) -> Text {
+  noun = if sketches[index].change is none { "sketch" } else { "changed sketch" }
   if sketches[index].name is some(name) {
-    "sketch {index + 1} ({name})"
+    "{noun} {index + 1} ({name})"
   } else {
-    "sketch {index + 1}"
+    "{noun} {index + 1}"
   }
+}
+
+pub fn change_caption(sketches: [Sketch], index: Int, change: Change) -> Text {
+  "{sketch_name(sketches, index)}: {change.count(:added)} added, {change.count(:taken_away)} taken away"
 }
 
 // Letters the catalog's entries A to Z, and then AA, AB and so on.
