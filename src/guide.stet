@@ -2,6 +2,7 @@
 import markup
 import unicode
 import ./catalog { Entry }
+import ./change { Change, Mark }
 import ./pattern { Direction, Edge, Line, Pattern, Start }
 import ./plan { Plan, moved }
 import ./shape { Square }
@@ -28,6 +29,7 @@ const text_height = 18
 const card_width = 134
 const card_height = 160
 const picture_size = 100
+const key_item_width = 100
 
 // A name of up to this many characters only has its note broken if it might leave the page.
 const short_name_size = 30
@@ -40,7 +42,7 @@ pub fn draw(sketches: [Sketch], plan: Plan, entries: [Entry]) -> Text {
   catalog_top = chart_top + patch.height * square_size + 2 * margin
   catalog_width = width - 2 * margin
   notes = note_lines(sketches, plan, entries, catalog_width)
-  (listing, catalog_height) = catalog_section(entries, notes, catalog_width)
+  (listing, catalog_height) = catalog_section(sketches, entries, notes, catalog_width)
   height = catalog_top + catalog_height + margin
   page: Html = """
     <svg xmlns="http://www.w3.org/2000/svg" width="{width}" height="{height}" viewBox="0 0 {width} {height}">
@@ -127,13 +129,21 @@ fn broken(words: Str, sketch: Sketch, width: Int) -> List<Text> {
 }
 
 // Returns the drawing and its height.
-fn catalog_section(entries: [Entry], notes: [Text], width: Int) -> (Html, Int) {
+fn catalog_section(sketches: [Sketch], entries: [Entry], notes: [Text], width: Int) -> (Html, Int) {
   var parts: Html = "<text class='heading'>{wording.catalog_total(entries)}</text>\n"
   for index, note in notes {
     parts.add("<text y='{4 + (index + 1) * text_height}'>{note}</text>\n")
   }
 
-  top = (notes.size + 1) * text_height
+  var top = (notes.size + 1) * text_height
+  for index, sketch in sketches {
+    change = sketch.change else continue
+    caption = broken(wording.change_caption(sketches, index, change), sketch, width)
+    (drawing, height) = change_section(caption, change)
+    parts.add("<g class='change' transform='translate(0 {top})'>{drawing}</g>\n")
+    top += height
+  }
+
   per_row = width / card_width
   for index, entry in entries {
     (x, y) = (index % per_row * card_width, top + index / per_row * card_height)
@@ -141,6 +151,48 @@ fn catalog_section(entries: [Entry], notes: [Text], width: Int) -> (Html, Int) {
   }
 
   (parts, top + entries.size.ceil_div(per_row) * card_height)
+}
+
+// Draws the caption, the picture and a key, one below another. Returns them and their height.
+fn change_section(caption: [Text], change: Change) -> (Html, Int) {
+  var parts: Html = "", squares: Html = "", key: Html = ""
+  for index, line in caption {
+    parts.add("<text y='{(index + 1) * text_height}'>{line}</text>\n")
+  }
+
+  for row, marks in change.marks {
+    for column, mark in marks {
+      squares.add(marked_square(mark, column * square_size, row * square_size))
+    }
+  }
+
+  for index, (mark, words) in [
+    (Mark.kept, "kept"),
+    (:added, "added"),
+    (:taken_away, "taken away"),
+  ] {
+    x = index * key_item_width
+    key.add("{marked_square(mark, x, 0)}<text x='{x + square_size + 4}' y='14'>{words}</text>")
+  }
+
+  picture_top = caption.size * text_height + text_height / 2
+  key_top = picture_top + change.marks.size * square_size + text_height
+  parts.add("<g transform='translate(0 {picture_top})'>{squares}</g>\n")
+  parts.add("<g transform='translate(0 {key_top})'>{key}</g>")
+  (parts, key_top + square_size + text_height)
+}
+
+// The marks differ in darkness, in outline and in their signs, so that none of them needs color.
+fn marked_square(mark: Mark, x: Int, y: Int) -> Html {
+  look: Html = match mark {
+    :kept => "<rect width='18' height='18' fill='#1d2b4a'/>"
+    :added =>
+      "<rect width='18' height='18' fill='#f2b90f'/><path d='M4 9h10M9 4v10' stroke-width='2'/>"
+    :taken_away => "<rect width='18' height='18' fill='#fff' stroke-dasharray='3 3'/><path d='M4 9h10' stroke-width='2'/>"
+    :neither => "<rect width='18' height='18' fill='none' stroke-opacity='.14'/>"
+  }
+
+  "<g class='{mark.name}' transform='translate({x} {y})' stroke='#1d2b4a'>{look}</g>"
 }
 
 fn card(entry: Entry, index: Size) -> Html {

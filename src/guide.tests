@@ -2,6 +2,7 @@
 import ./catalog { catalog }
 import ./forced { Demand }
 import ./helpers { Motif, long_name }
+import ./nearest
 import ./pattern { Patch }
 import ./plan { Request }
 import ./shape { Shape }
@@ -127,7 +128,8 @@ data Sample { sketches: List<Sketch>, made: Plan, entries: List<Entry>, page: El
 
 fn sample(width: Int, height: Int, seed: Int, sketches: Str = "", given: [Demand] = []) -> Sample {
   patch = Patch { width, height }
-  request = Request { patch, sketches: sketch.parse(sketches), given, seed, tries: 1000 }
+  stitchable = nearest.swap_unstitchable(patch, sketch.parse(sketches))
+  request = Request { patch, sketches: stitchable, given, seed, tries: 1000 }
   made = plan.plan(request)
   entries = catalog(made.pattern)
   page = read_svg(draw(request.sketches, made, entries))
@@ -136,6 +138,7 @@ fn sample(width: Int, height: Int, seed: Int, sketches: Str = "", given: [Demand
 
 fn Sample.chart(self) -> Element { @page.named("g")[0] }
 fn Sample.listing(self) -> Element { @page.named("g")[1] }
+fn Sample.cards(self) -> List<Element> { @listing().named("g").filter(g => g.get("class") == "") }
 
 test "each line has its number and its start mark beside it, in red if it's forced" (
   width: SmallSide,
@@ -206,7 +209,7 @@ fn border(squares: [Square]) -> List<(Int, Int, Int, Bool)> {
 
 // Goes from each card to the chart by its letter, as a stitcher does.
 fn Sample.expect_cards_match_chart(self) {
-  cards = @listing().named("g")
+  cards = @cards()
   shadings = @chart().of_class("region")
   letterings = @chart().of_class("letters")
   expect cards.size == @entries.size
@@ -258,7 +261,7 @@ fn Sample.expect_room(self) {
   expect top + F64(patch.height) * scale < listing_top < page_height
 
   var placed = List<(F64, F64)>()
-  for index, card in @listing().named("g") {
+  for index, card in @cards() {
     [x, y] = card.placement() else panic("a card is moved")
     cloth = card.of_class("cloth")[0]
     (width, height) = (cloth.number("width"), card.named("text")[1].number("y"))
@@ -375,7 +378,7 @@ fn Sample.expect_readable_notes(self) {
   }
 
   expect unread.is_empty() and notes.is_empty()
-  expect @listing().named("g").all(card => card.placement()[1] > above + 4.0)
+  expect @cards().all(card => card.placement()[1] > above + 4.0)
   @expect_room()
 }
 
@@ -451,4 +454,95 @@ test "a name of 30 characters keeps its note on one line, if it's sure to fit" {
     ("40", "sketch 2 is shape A, at row 3, column 3"),
   ]
   expect drawn.listing().named("g")[0].get("transform") == "translate(0 54)"
+}
+
+// Tells a square's mark from how it would look in black and white, and not from its class.
+fn Element.seen_symbol(self) -> Text {
+  box = @named("rect")[0]
+  sign = @named("path").map(path => path.get("d")).join("")
+  expect @get("stroke") == "#1d2b4a" and (box.get("width"), box.get("height")) == ("18", "18")
+  match (box.get("fill")[..], sign.has('h'), sign.has('v')) {
+    ("#1d2b4a", false, false) => "#"
+    ("#f2b90f", true, true) => "+"
+    ("#fff", true, false) => "-"
+    ("none", false, false) => "."
+    else => panic("a square isn't like any in the key")
+  }
+}
+
+// Returns each change's caption and picture, having checked that its parts are on the page, and are
+// clear of each other, the notes and the cards.
+fn Sample.read_changes(self) -> List<(Text, List<Text>)> {
+  [left, _] = @listing().placement() else panic("the catalog is moved")
+  var used = @listing().named("text")[1..].map(text => text.number("y")).max() else 0.0
+  var changes = List<(Text, List<Text>)>()
+  for section in @listing().of_class("change") {
+    [shift, top] = section.placement() else panic("a change is moved")
+    expect shift == 0.0
+    var caption = List<Text>()
+    for line in section.named("text") {
+      shown = unescaped(line.text)
+      expect top + line.number("y") - used >= 16.0 and line.get("x") == ""
+      expect left + shown.char_list().sum(char => measured_width(char)) < @page.number("width")
+      used = top + line.number("y")
+      caption.push(shown)
+    }
+
+    [picture, key] = section.named("g") else panic("a change has a picture and a key")
+    var rows = List<Text>()
+    for square in picture.children {
+      [x, y] = square.placement() else panic("a square is moved")
+      if x == 0.0 { rows.push("") }
+      expect (x, y) == (F64(rows[rows.size - 1].size * 20), F64((rows.size - 1) * 20))
+      expect left + x + 20.0 < @page.number("width")
+      rows[rows.size - 1].add(square.seen_symbol())
+    }
+
+    (picture_top, key_top) = (top + picture.placement()[1], top + key.placement()[1])
+    expect picture_top > used + 4.0 and key_top > picture_top + F64(rows.size * 20)
+    expect key.children.map(part => if part.name == "g" { part.seen_symbol() } else { part.text })
+      == ["#", "kept", "+", "added", "-", "taken away"]
+    used = key_top + 20.0
+    changes.push((caption.join(" "), rows))
+  }
+
+  expect @cards().all(card => card.placement()[1] > used + 4.0)
+  @expect_readable_notes()
+  changes
+}
+
+test "each changed sketch has its caption and its picture, and the others have none" {
+  drawn = sample(15, 15, 0, "<ring>\n###\n#.#\n###\n\n#\n\nat row 2, column 2\n##\n##")
+  expect drawn.read_changes() == [
+    (
+      "changed sketch 1 (<ring>): 5 added, 0 taken away",
+      ["..+..", ".###.", "+#+#+", ".###.", "..+.."],
+    ),
+    ("changed sketch 3: 2 added, 1 taken away", [".+.", "+##", ".#-"]),
+  ]
+  drawn.expect_cards_match_chart()
+}
+
+test "a changed sketch is edged in gold around its new shape" {
+  drawn = sample(5, 5, 0, "at row 2, column 2\n###\n###\n###")
+  flower = sketch.parse(Motif.flower.drawing)[0].shape
+  expect moves(drawn.chart().of_class("sketched")[0].get("d")).sorted() == border(flower.squares)
+}
+
+test "the largest picture is on the page" {
+  drawn = sample(15, 15, 0, "{"#".repeat(13)}\n".repeat(13))
+  [(_, rows)] = drawn.read_changes() else panic("one sketch was changed")
+  expect rows == drawn.sketches[0].change?.drawing() and rows.size == 15
+}
+
+test "all of a change's caption can be read, wherever in it the page ends" {
+  text = each(Piece.all).text
+  for count in 1..80 {
+    name = text.repeat(count).trim()
+    changes = sample(5, 5, 0, "{name}\n##\n\n##").read_changes()
+    expect changes.map(((caption, _)) => caption.replace(" ", "")) == [
+      "changedsketch1({name.replace(" ", "")}):0added,1takenaway",
+      "changedsketch2:0added,1takenaway",
+    ]
+  }
 }
