@@ -5,6 +5,7 @@ import system
 import ./catalog { catalog }
 import ./forced { Demand }
 import ./guide
+import ./nearest { TooLarge }
 import ./pattern { Patch }
 import ./plan { Refusal, Request }
 import ./repeat { Repeat }
@@ -21,6 +22,7 @@ data Options {
   columns: Repeat?,       // the same for the columns
   seed: Int?,             // fill the free lines at random, instead of echoing the forced ones
   tries: Size = 100_000,  // how many dead ends the search for places may meet
+  nearest: Bool,          // swap a drawing that can't be stitched for the nearest shape that can
 }
 
 Options is cli.Cli {
@@ -51,13 +53,34 @@ fn read_sketches(options: Options) -> List<Sketch> {
   }
 }
 
+fn refused(request: Request, refusal: Refusal) -> Stop {
+  Stop {
+    exit_code: if refusal is :gave_up { gave_up_code } else { refused_code },
+    message: wording.refusal_message(request, refusal),
+  }
+}
+
+fn with_nearest_shapes(request: Request) -> Request {
+  sketches = nearest.swap_unstitchable(request.patch, request.sketches) catch e {
+    fail match e {
+      Refusal(refusal) => refused(request, refusal)
+      TooLarge { index } => Stop {
+        exit_code: refused_code,
+        message: wording.too_large(request.sketches, index),
+      }
+    }
+  }
+
+  Request { ..request, sketches }
+}
+
 fn run(options: Options) {
   patch = options.size
   var given = List<Demand>()
   if options.rows is some(rows) { given.append(rows.demands(patch, :row)) }
   if options.columns is some(columns) { given.append(columns.demands(patch, :column)) }
 
-  request = Request {
+  asked = Request {
     patch,
     sketches: read_sketches(options),
     given,
@@ -65,13 +88,8 @@ fn run(options: Options) {
     tries: options.tries,
   }
 
-  made = plan.plan(request) catch refusal {
-    fail Stop {
-      exit_code: if refusal is :gave_up { gave_up_code } else { refused_code },
-      message: wording.refusal_message(request, refusal),
-    }
-  }
-
+  request = if options.nearest { with_nearest_shapes(asked) } else { asked }
+  made = plan.plan(request) catch refusal { fail refused(request, refusal) }
   entries = catalog(made.pattern)
   io.save_or_print(options.out?.path(), add => add(guide.draw(request.sketches, made, entries)))
   if options.out is not none {

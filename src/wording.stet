@@ -2,6 +2,7 @@
 import ./catalog { Entry, find_entry }
 import ./change { Change }
 import ./forced { Demand, Disagreement }
+import ./nearest { is_within_limit, max_drawing_size }
 import ./pattern { Line }
 import ./plan { Plan, Refusal, Request }
 import ./shape { Square }
@@ -60,7 +61,15 @@ pub fn sketch_lines(sketches: [Sketch], plan: Plan, entries: [Entry]) -> List<Te
 pub fn refusal_message(request: Request, refusal: Refusal) -> Text {
   sketches = request.sketches
   match refusal {
-    :unstitchable(index, line) => "{sketch_name(sketches, index)} disagrees with itself on {line_name(line)} of its outline, where stitches and gaps wouldn't alternate"
+    :unstitchable(index, line) => {
+      advice = if is_within_limit(sketches[index].shape) {
+        "; use --nearest to swap it for the nearest shape that can be stitched"
+      } else {
+        ""
+      }
+
+      "{sketch_name(sketches, index)} disagrees with itself on {line_name(line)} of its outline, where stitches and gaps wouldn't alternate{advice}"
+    }
     :off_patch(index) => {
       sketch = sketches[index]
       place = if sketch.corner is some(corner) { " at {place_name(corner)}" } else { "" }
@@ -73,6 +82,11 @@ pub fn refusal_message(request: Request, refusal: Refusal) -> Text {
       "a {request.patch} patch has no place left for {sketch_name(sketches, index)}"
     :gave_up => "gave up after {request.tries.with_commas()} tries, though an arrangement may exist; give some sketches a place, use a larger patch or raise --tries"
   }
+}
+
+pub fn too_large(sketches: [Sketch], index: Int) -> Text {
+  shape = sketches[index].shape
+  "{sketch_name(sketches, index)} disagrees with itself and is {shape.width}x{shape.height}, but --nearest only changes drawings of up to {max_drawing_size}x{max_drawing_size}"
 }
 
 pub fn mirror_warning(request: Request) -> Text {

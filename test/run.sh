@@ -49,6 +49,16 @@ expect_exit 0 "$PROGRAM" 1x1 named -o guide.svg
 [ "$(grep -c '>W\{1,56\}<' guide.svg)" -gt 17000 ] || { echo "the note wasn't broken"; exit 1; }
 expect_text guide.svg 'column 1<'
 
+# The most that --nearest has to search: drawings of 13x13 that mirror neither way. Each may take
+# about a second, and the option may come first.
+for _ in 1 2 3 4 5; do
+  printf 'at row 2, column 2\n.############\n'
+  for _ in 1 2 3 4 5 6 7 8 9 10 11 12; do printf '#############\n'; done
+  echo
+done > blocks
+expect_exit 0 timeout 5 "$PROGRAM" --nearest 15x15 blocks -o guide.svg
+expect_text out 'changed sketch 5: '
+
 expect_exit 2 "$PROGRAM" 9x9 missing
 expect_text err 'no such file or folder'
 
