@@ -75,6 +75,8 @@ fn with_nearest_shapes(request: Request) -> Request {
 }
 
 fn run(options: Options) {
+  claim if not options.nearest { nearest.swap_unstitchable never called }
+
   patch = options.size
   var given = List<Demand>()
   if options.rows is some(rows) { given.append(rows.demands(patch, :row)) }

@@ -5,7 +5,7 @@
 import ./change { Change }
 import ./loops { Bitmap, Extent }
 import ./pattern { Patch }
-import ./plan { Refusal, can_be_stitched }
+import ./plan { Refusal, agrees_with_itself, can_be_stitched, fits_alone }
 import ./shape { Shape, Square }
 import ./sketch { Sketch }
 
@@ -26,13 +26,34 @@ pub fn is_within_limit(drawing: Shape) -> Bool {
 
 // Like `plan`, this refuses the first sketch that's wrong by itself, so it checks that all fit.
 pub fn swap_unstitchable(patch: Patch, sketches: [Sketch]) -> List<Sketch> {
+  claim if succeeds {
+    result.size == sketches.size and every index, sketch in sketches {
+      if agrees_with_itself(sketch.shape) {
+        result[index] == sketch
+      } else {
+        stands_in_for(patch, result[index], sketch)
+      }
+    }
+  }
+
+  claim fails == any sketch in sketches { not fits_alone(patch, sketch) or is_too_large(sketch) }
+  claim if fails TooLarge { index } {
+    sketches.get(index) is some(sketch) and fits_alone(patch, sketch) and is_too_large(sketch)
+  }
+
+  claim if fails Refusal(refusal) {
+    refusal is :off_patch(index)
+      and sketches.get(index) is some(sketch)
+      and not fits_alone(patch, sketch)
+  }
+
   var stitchable = List<Sketch>()
   for index, sketch in sketches {
     if not sketch.fits(patch) { fail Refusal.off_patch(index) }
     if can_be_stitched(sketch.shape) {
       stitchable.push(sketch)
     } else if is_within_limit(sketch.shape) {
-      stitchable.push(swapped(sketch, nearest(patch, sketch)))
+      stitchable.push(swapped(patch, sketch))
     } else {
       fail TooLarge { index }
     }
@@ -41,16 +62,44 @@ pub fn swap_unstitchable(patch: Patch, sketches: [Sketch]) -> List<Sketch> {
   stitchable
 }
 
-fn swapped(sketch: Sketch, laid: Laid) -> Sketch {
-  Laid { shape, offset } = laid
-  Sketch {
-    name: sketch.name,
-    corner: sketch.corner.map(corner => {
-      Square { row: corner.row + offset.row, column: corner.column + offset.column }
-    }),
-    shape,
-    change: Change(sketch.shape, shape, offset),
+spec fn is_too_large(sketch: Sketch) -> Bool {
+  not agrees_with_itself(sketch.shape) and (sketch.shape.width > 13 or sketch.shape.height > 13)
+}
+
+// The new sketch can be stitched on the patch. It lies over the drawing just as its picture shows.
+spec fn stands_in_for(patch: Patch, changed: Sketch, drawn: Sketch) -> Bool {
+  changed.name == drawn.name
+    and agrees_with_itself(changed.shape)
+    and fits_alone(patch, changed)
+    and changed.change is some(change)
+    and any offset: Square {
+      change.shows(drawn.shape, changed.shape, offset)
+        and is_moved(drawn.corner, changed.corner, offset)
+    }
+}
+
+spec fn is_moved(from: Square?, to: Square?, offset: Square) -> Bool {
+  place = from else return to is none
+  to is some(corner)
+    and corner.row == place.row + offset.row
+    and corner.column == place.column + offset.column
+}
+
+// The search isn't proved, so this checks what it found.
+fn swapped(patch: Patch, sketch: Sketch) -> Sketch {
+  claim stands_in_for(patch, result, sketch)
+
+  Laid { shape, offset } = nearest(patch, sketch)
+  corner = sketch.corner.map(place => {
+    Square { row: place.row + offset.row, column: place.column + offset.column }
+  })
+
+  changed = Sketch { name: sketch.name, corner, shape, change: Change(sketch.shape, shape, offset) }
+  if not (can_be_stitched(shape) and changed.fits(patch)) {
+    panic("a loop can be stitched, and is only laid on the patch")
   }
+
+  changed
 }
 
 // The drawing has to fit the patch and its place, so a single square will always do.

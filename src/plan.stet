@@ -146,6 +146,8 @@ fn demand_for(edge: Edge, index: Int, corner: Square) -> Demand {
 
 // Returns false if the shape disagrees with itself.
 pub fn can_be_stitched(shape: Shape) -> Bool {
+  claim result == agrees_with_itself(shape)
+
   _ = deduce(demands(shape, 0, Square { row: 0, column: 0 })) catch _ { return false }
   true
 }

@@ -78,7 +78,11 @@ spec fn disagrees_with_itself(shape: Shape, line: Line) -> Bool {
   every start: Start { needs(shape, Square { row: 0, column: 0 }, line, start) }
 }
 
-spec fn fits_alone(patch: Patch, sketch: Sketch) -> Bool {
+pub spec fn agrees_with_itself(shape: Shape) -> Bool {
+  every line: Line { not disagrees_with_itself(shape, line) }
+}
+
+pub spec fn fits_alone(patch: Patch, sketch: Sketch) -> Bool {
   if sketch.corner is some(corner) {
     sketch.shape.lies_on(patch, corner)
   } else {
