@@ -106,6 +106,9 @@ pub fn Bitmap.add(edit self, square: Square) { @rows[square.row] |= column_bit(s
 
 // The caller leaves room, so that no square falls off the bitmap.
 pub fn Bitmap.moved(self, down: Int, right: Int) -> Bitmap {
+  require 0 <= down < max_size and 0 <= right < max_size
+  claim every row in 0..max_size { result.rows[row] == @row_at(row, down, right) }
+
   var moved = Bitmap {}
   for row in down..max_size { moved.rows[row] = @rows[row - down] >> right }
   moved
@@ -113,9 +116,25 @@ pub fn Bitmap.moved(self, down: Int, right: Int) -> Bitmap {
 
 // Counts the squares that only one of the two has.
 pub fn Bitmap.distance(self, other: Bitmap) -> Int {
+  claim result == @differences(other)
+
   var count = 0
-  for row, bits in @rows { count += (bits ^ other.rows[row]).count_ones() }
+  for row in 0..max_size { count += (@rows[row] ^ other.rows[row]).count_ones() }
   count
+}
+
+// One of the bitmap's rows, once it has been moved.
+spec fn Bitmap.row_at(self, row: Int, down: Int, right: Int) -> u16 {
+  if 0 <= row - down < max_size and 0 <= right < 16 { @rows[row - down] >> right } else { 0 }
+}
+
+pub spec fn Bitmap.differences(self, other: Bitmap) -> Int {
+  range_list(0, max_size).sum(row => (@rows[row] ^ other.rows[row]).count_ones())
+}
+
+// The differences once this bitmap has been moved.
+pub spec fn Bitmap.differences_at(self, down: Int, right: Int, other: Bitmap) -> Int {
+  range_list(0, max_size).sum(row => (@row_at(row, down, right) ^ other.rows[row]).count_ones())
 }
 
 pub fn Bitmap.square_count(self) -> Int { @rows.sum(bits => bits.count_ones()) }

@@ -2,8 +2,10 @@
 // every loop over the drawing.
 //
 // The work is done in a frame, which is the drawing with one more square on each side.
+part nearest_rules
+
 import ./change { Change }
-import ./loops { Bitmap, Extent }
+import ./loops { Bitmap, Extent, Loop }
 import ./pattern { Patch }
 import ./plan { Refusal, agrees_with_itself, can_be_stitched, fits_alone }
 import ./shape { Shape, Square }
@@ -62,30 +64,7 @@ pub fn swap_unstitchable(patch: Patch, sketches: [Sketch]) -> List<Sketch> {
   stitchable
 }
 
-spec fn is_too_large(sketch: Sketch) -> Bool {
-  not agrees_with_itself(sketch.shape) and (sketch.shape.width > 13 or sketch.shape.height > 13)
-}
-
-// The new sketch can be stitched on the patch. It lies over the drawing just as its picture shows.
-spec fn stands_in_for(patch: Patch, changed: Sketch, drawn: Sketch) -> Bool {
-  changed.name == drawn.name
-    and agrees_with_itself(changed.shape)
-    and fits_alone(patch, changed)
-    and changed.change is some(change)
-    and any offset: Square {
-      change.shows(drawn.shape, changed.shape, offset)
-        and is_moved(drawn.corner, changed.corner, offset)
-    }
-}
-
-spec fn is_moved(from: Square?, to: Square?, offset: Square) -> Bool {
-  place = from else return to is none
-  to is some(corner)
-    and corner.row == place.row + offset.row
-    and corner.column == place.column + offset.column
-}
-
-// The search isn't proved, so this checks what it found.
+// The list of loops isn't proved, so this checks the one that was chosen.
 fn swapped(patch: Patch, sketch: Sketch) -> Sketch {
   claim stands_in_for(patch, result, sketch)
 
@@ -114,10 +93,39 @@ fn nearest(patch: Patch, sketch: Sketch) -> Laid {
     target.add(Square { row: square.row + 1, column: square.column + 1 })
   }
 
+  squares = best_laid(loops.all(down.extent, across.extent), down, across, target).squares()
+  shape = Shape(squares)
+  left = squares[0].column - shape.squares[0].column
+  Laid { shape, offset: Square { row: squares[0].row - 1, column: left - 1 } }
+}
+
+// Lays each loop at every place within the spans, and returns the nearest to the target.
+fn best_laid(candidates: [Loop], down: Span, across: Span, target: Bitmap) -> Bitmap {
+  claim every found in candidates {
+    is_never_nearer(found, down, across, target, result.differences(target))
+  }
+
   var best = Bitmap {}, fewest = Int.max_value()
-  for found in loops.all(down.extent, across.extent) {
-    for top in down.first..=down.end - found.height {
-      for left in across.first..=across.end - found.width {
+  for at, found in candidates {
+    invariant best.differences(target) <= fewest
+    invariant every done in candidates[..at] { is_never_nearer(done, down, across, target, fewest) }
+
+    spec before = fewest
+    for top in down.first..down.end - found.height + 1 {
+      invariant best.differences(target) <= fewest <= before
+      invariant every row: Int, column: Int {
+        if down.first <= row < top and across.holds(column, found.width) {
+          fewest <= found.inside.differences_at(row, column, target)
+        }
+      }
+
+      spec above = fewest
+      for left in across.first..across.end - found.width + 1 {
+        invariant best.differences(target) <= fewest <= above
+        invariant every column in across.first..left {
+          fewest <= found.inside.differences_at(top, column, target)
+        }
+
         laid = found.inside.moved(top, left)
         distance = laid.distance(target)
         if distance < fewest or (distance == fewest and wins_tie(laid, best)) {
@@ -127,10 +135,7 @@ fn nearest(patch: Patch, sketch: Sketch) -> Laid {
     }
   }
 
-  squares = best.squares()
-  shape = Shape(squares)
-  left = squares[0].column - shape.squares[0].column
-  Laid { shape, offset: Square { row: squares[0].row - 1, column: left - 1 } }
+  best
 }
 
 // The one with more squares wins, or else the one that has the first square that they differ on.
