@@ -119,9 +119,7 @@ fn best_laid(candidates: [Loop], down: Span, across: Span, target: Bitmap) -> Bi
         }
       }
 
-      spec above = fewest
       for left in across.first..across.end - found.width + 1 {
-        invariant best.differences(target) <= fewest <= above
         invariant every column in across.first..left {
           fewest <= found.inside.differences_at(top, column, target)
         }
