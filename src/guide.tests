@@ -338,6 +338,7 @@ const ascii_widths: List<F64> = [
 fn measured_width(char: Char) -> F64 {
   match char {
     ' '..='~' => ascii_widths[Int(char) - 32]
+    '㊗' => 15.0
     'ぁ'..='鿿' => 12.0  // Japanese is set in squares.
     '\u{301}' => 0.0     // An accent goes over the letter before it.
     'Щ' => 13.1
@@ -545,4 +546,8 @@ test "all of a change's caption can be read, wherever in it the page ends" {
       "changedsketch2:0added,1takenaway",
     ]
   }
+}
+
+test "the emoji that lie between kana and kanji aren't taken for either" {
+  sample(3, 3, 0, "{"㊗".repeat(30)}\n##").expect_readable_notes()
 }

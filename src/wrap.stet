@@ -39,7 +39,7 @@ fn close_room(char: Char) -> Int {
     '\u{300}'..='\u{32f}' => 0  // An accent goes over or under the letter before it.
     ' ' | ',' | '.' | 'i' | 'j' | 'l' => 4
     '(' | ')' | 'f' | 'r' | 't' => 5
-    'M' | 'W' | 'ά'..='ώ' | 'а'..='џ' | 'ぁ'..='鿿' => 12
+    'M' | 'W' | 'ά'..='ώ' | 'а'..='џ' | 'ぁ'..='ヿ' | '一'..='鿿' => 12
     'A'..='Z' => 10
     else => char_room(char)
   }
