@@ -60,6 +60,35 @@ can't be told from a name, and is taken for one, so check the names in the summa
 The guide and the summary have a note on where each sketch went. The guide breaks a note over
 lines if it might not fit the page. The summary keeps it on one.
 
+## The nearest shape
+
+Most freehand drawings disagree with themselves, and can't be stitched. `--nearest` swaps each of those
+for the nearest shape that can, and carries on as if you'd drawn that. A drawing that can be stitched
+is never changed, even to settle a conflict.
+
+It fills your drawing's holes, and then lays over it every shape that can be stitched and:
+
+- is one piece, and has no holes;
+- reaches at most one square beyond your drawing on each side;
+- fits the patch, and lies on it if your drawing has a place;
+- mirrors left to right if your filled drawing does, and top to bottom if it does.
+
+The nearest differs in the fewest squares. A tie goes to the shape with more squares, and then to the
+one with the first square, in reading order, that only one of them has.
+
+A place still says where your drawing's corner goes. Notes and refusals say `changed sketch`, and give
+the new shape's own corner. The summary and the guide picture each change, against what you drew:
+
+    changed sketch 1 (block): 4 added, 0 taken away
+    ..+..
+    .###.
+    +###+
+    .###.
+    ..+..
+
+`#` is kept, `+` is added and `-` is taken away. The drawing has to fit the patch and its place, and be
+at most 13x13, not counting margins. Otherwise it's refused, with exit code 1.
+
 ## What's proved
 
 The proofs begin with the sketches' squares, once they've been read, and end with the pattern and its
@@ -79,9 +108,16 @@ catalog, before those are drawn. They don't show that a run ends, or that it doe
 - **The catalog.** Every enclosed region is counted exactly once, and nothing else is. Two regions
   share an entry just when one is a moved, turned or mirrored copy of the other. The entry's shape is
   such a copy too, and is the same way up as one of them.
+- **What `--nearest` changes.** Nothing is swapped without that option. With it, a sketch is swapped just
+  when it disagrees with itself, and the swap only refuses a sketch that doesn't fit, or one that
+  disagrees with itself and is over 13x13. The claims above are then about the new shapes.
+- **The picture of a change.** Its kept and taken away squares are exactly your drawing, and its kept
+  and added ones are exactly the new shape. If you gave a place, the new shape lies there as pictured.
+- **The nearest shape.** None of the shapes that are tried, at any place that's tried, differs from the
+  filled drawing in fewer squares. Filling it, choosing what to try and breaking ties are only tested.
 
-The claims are on `plan` and `catalog`, and their terms are in src/plan_rules.stet and
-src/catalog_rules.stet.
+The claims are on `plan`, `catalog`, `swap_unstitchable` and `best_laid`, and their terms are in
+src/plan_rules.stet, src/catalog_rules.stet and src/nearest_rules.stet.
 
 ## What's checked on every run
 
@@ -89,6 +125,9 @@ The places that the search finds: each is on the patch, is the one that you gave
 agrees with the others. A sketch with no place has a shape of its own, which is taken to mean that no
 other sketch has the same first square. If any of that were false, the command would panic and draw
 nothing.
+
+In the same way, a changed shape is checked to be one that can be stitched, and to fit the patch at its
+place.
 
 ## What's only tested
 
@@ -100,11 +139,16 @@ nothing.
 - That when no arrangement fits, the sketches that are named are part of the trouble, and not just in
   the way at the places that were tried. With too few `--tries`, they may not be.
 - That a refusal only says "no place left", and names no line, when two copies need the very same place.
+- That `--nearest` tries every shape that it should. Its 110,868 shapes of up to 15x15 come from a
+  theorem, and are compared with all that a separate search finds by trying every way to sew a loop.
+  Each is tested to be one piece, with no holes, that can be stitched.
+- The rest of its choice: holes, mirrors, the reach, the patch and ties. That's compared with a plain
+  model, on every drawing of up to 4x4 and on about a thousand larger ones, of up to 13x13.
 - The guide, which is read back and compared with the pattern: its stitches, line numbers, start
-  marks, shading, letters, gold edges and catalog cards, and that they fit on the page. No test
-  renders it.
-- That all of each note is on the page, going by the widths of DejaVu Sans and Liberation Sans, and
-  square Japanese characters. A much wider font or symbol could still overflow.
+  marks, shading, letters, gold edges, pictures of changes and catalog cards, and that they fit on the
+  page. No test renders it.
+- That all of each note and caption is on the page, going by the widths of DejaVu Sans and Liberation
+  Sans, and square Japanese characters. A much wider font or symbol could still overflow.
 - Reading sketches and options, and the text of the summary and the refusals, counts included. Every
   file of up to six lines of six kinds is compared with a plain model, and those of up to four are read
   with every mix of line ends.
