@@ -143,7 +143,7 @@ place.
   theorem, and are compared with all that a separate search finds by trying every way to sew a loop.
   Each is tested to be one piece, with no holes, that can be stitched.
 - The rest of its choice: holes, mirrors, the reach, the patch and ties. That's compared with a plain
-  model, on every drawing of up to 4x4 and on about a thousand larger ones, of up to 13x13.
+  model, on every drawing of up to 4x4 and on about a thousand random ones, of up to 13x13.
 - The guide, which is read back and compared with the pattern: its stitches, line numbers, start
   marks, shading, letters, gold edges, pictures of changes and catalog cards, and that they fit on the
   page. No test renders it.
