@@ -1,7 +1,10 @@
 # Notes
 
 ## Open questions about the spec
-None.
+- What should happen to a flip that would open a sketch? The ticket on `--flip-rows` and
+  `--flip-columns` says to flip every listed line and its mirror image, but if a sketch's outline runs
+  along either of them, that breaks rule 2. For now the rule wins, and the run is refused. The other
+  choices are to leave that line alone with a warning, or to let a flip lose a sketch.
 
 ## Rules that must always hold
 1. Every row and column alternates stitch and gap, from one end to the other.
@@ -20,6 +23,8 @@ None.
     my drawing.
 11. My drawing is changed only if I asked and it can't be stitched, and then I'm shown exactly which
     squares changed.
+12. A line is flipped only if I listed it or its mirror image, and I'm told of every line that was
+    flipped.
 
 ## Other rules
 - The patch's border is stitched. A size counts squares, so a 5x3 patch has 6 columns and 4 rows, and
@@ -65,6 +70,13 @@ None.
   to change. If it's both, it's refused for not fitting, with the size and place that it was drawn with.
 - A drawing that only disagrees with itself around a hole is changed too, by filling its holes.
 - A changed shape that mirrors does so about its own middle, which needn't be the drawing's.
+- Lines are flipped after the pattern is found. Each listed line and its mirror image flip once, even
+  if their starts were given, and the sketches' places and the marks for forced lines stay as they were.
+- A flip that would open a sketch is refused with exit code 1, even if the sketch has no place of its
+  own and could have gone elsewhere. The refusal names the first such sketch in the file, and one line.
+- A list of lines to flip has only digits and commas, so a space or a stray comma makes it a bad option.
+  It's checked before the sketches are read. If the option is given twice, the last list counts.
+- The guide breaks a long list of flipped lines at its spaces. The summary keeps it on one line.
 - A refusal leaves an earlier guide as it was, and the guide is never saved over the sketches.
 - A side can be up to 16,777,216 squares, which is only what the arithmetic holds. Memory runs out
   first, at about 75 bytes a square.
