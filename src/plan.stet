@@ -20,8 +20,9 @@ pub data Request {
 pub data Plan {
   pattern: Pattern,
   forced: Forced,
-  corners: List<Square>,    // the top left of each sketch
-  gave_up_on_mirror: Bool,  // Other places might mirror better, but the tries ran out.
+  corners: List<Square>,     // the top left of each sketch
+  gave_up_on_mirror: Bool,   // Other places might mirror better, but the tries ran out.
+  flipped: List<Line> = [],  // the lines that were started the other way afterward
 }
 
 // An `index` is a sketch's position in the request.
