@@ -112,9 +112,10 @@ fn shading(entry: Entry, index: Size) -> Html {
 
 fn shade(index: Size) -> Text { shades[index % shades.size] }
 
-// Returns the sketches' notes, broken into lines that fit this width.
+// Returns the lists of flipped lines and the sketches' notes, broken into lines that fit this
+// width.
 fn note_lines(sketches: [Sketch], plan: Plan, entries: [Entry], width: Int) -> List<Text> {
-  var lines = List<Text>()
+  var lines = wording.flip_lists(plan).flat_map(list => wrap(list, width))
   for index, note in wording.sketch_lines(sketches, plan, entries) {
     lines.append(broken(note, sketches[index], width))
   }

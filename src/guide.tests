@@ -1,5 +1,6 @@
 // These read the picture back, and compare it with what it should show.
 import ./catalog { catalog }
+import ./flip { flip }
 import ./forced { Demand }
 import ./helpers { Motif, long_name }
 import ./nearest
@@ -126,11 +127,18 @@ fn Element.placement(self) -> List<F64> {
 // A guide that has been read back, with what it was drawn from.
 data Sample { sketches: List<Sketch>, made: Plan, entries: List<Entry>, page: Element }
 
-fn sample(width: Int, height: Int, seed: Int, sketches: Str = "", given: [Demand] = []) -> Sample {
+fn sample(
+  width: Int,
+  height: Int,
+  seed: Int,
+  sketches: Str = "",
+  given: [Demand] = [],
+  flips: [Line] = [],
+) -> Sample {
   patch = Patch { width, height }
   stitchable = nearest.swap_unstitchable(patch, sketch.parse(sketches))
   request = Request { patch, sketches: stitchable, given, seed, tries: 1000 }
-  made = plan.plan(request)
+  made = flip(request.sketches, plan.plan(request), flips)
   entries = catalog(made.pattern)
   page = read_svg(draw(request.sketches, made, entries))
   Sample { sketches: request.sketches, made, entries, page }
@@ -358,10 +366,12 @@ fn unescaped(text: Str) -> Text {
     .replace("&amp;", "&")
 }
 
-// Each note is there in full, on lines of its own that are on the page and clear of all else.
+// Each list of flipped lines and each note is there in full, on lines of its own that are on the
+// page and clear of all else.
 fn Sample.expect_readable_notes(self) {
   left = @listing().placement()[0]
-  var notes = wording.sketch_lines(@sketches, @made, @entries).reversed()
+  var notes =
+    (wording.flip_lists(@made) + wording.sketch_lines(@sketches, @made, @entries)).reversed()
   var unread: Text = "", above = 0.0
   for line in @listing().named("text")[1..] {
     shown = unescaped(line.text)
@@ -550,4 +560,29 @@ test "all of a change's caption can be read, wherever in it the page ends" {
 
 test "the emoji that lie between kana and kanji aren't taken for either" {
   sample(3, 3, 0, "{"㊗".repeat(30)}\n##").expect_readable_notes()
+}
+
+test "the flipped lines are listed above the notes and the changes" {
+  flips = [Line { direction: :column, index: 0 }, Line { direction: :row, index: 6 }]
+  drawn = sample(7, 7, 0, "bar at row 4, column 4\n##", flips: flips)
+  lines = drawn.listing().named("text")[1..].map(line => line.text)
+  expect lines[..2] == ["flipped rows: 2, 7", "flipped columns: 1, 8"]
+  expect lines.size == 3 and lines[2].starts_with("changed sketch 1 (bar) is shape ")
+  expect drawn.read_changes().size == 1
+  drawn.expect_cards_match_chart()
+}
+
+test "all of a long list of flipped lines can be read, wherever in it the page ends" {
+  (direction, width, height) = each((Direction.row, 3, 120), (:row, 1, 1100), (:column, 121, 3))
+  for count in 1..61 {
+    flips = List.filled_by(count, index => Line { direction, index })
+    sample(width, height, 0, flips: flips).expect_readable_notes()
+  }
+}
+
+test "a list of flipped lines is broken only between its numbers" {
+  drawn = sample(3, 199, 0, flips: List.filled_by(100, index => Line { direction: :row, index }))
+  lines = drawn.listing().named("text")[1..].map(line => line.text)
+  expect lines.size > 1
+  expect lines.join(" ") == "flipped rows: " + List.filled_by(200, at => "{at + 1}").join(", ")
 }

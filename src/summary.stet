@@ -19,6 +19,7 @@ pub fn describe(sketches: [Sketch], plan: Plan, entries: [Entry]) -> Text {
     if not marks.is_blank() { lines.push("  forced {marks.trim_end()}") }
   }
 
+  lines.append(wording.flip_lists(plan))
   lines.append(wording.sketch_lines(sketches, plan, entries))
   for index, sketch in sketches {
     change = sketch.change else continue

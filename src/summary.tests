@@ -1,4 +1,5 @@
 import ./catalog { catalog }
+import ./flip { flip }
 import ./nearest
 import ./pattern { Patch }
 import ./plan { Request }
@@ -49,4 +50,22 @@ test "each changed sketch is pictured between the notes and the catalog, in orde
   expect parts[1] == "changed sketch 1 (bar): 2 added, 0 taken away\n.+.\n###\n.+."
   expect parts[2] == "changed sketch 3: 0 added, 1 taken away\n#-"
   expect parts[3].contains(" closed shapes of ")
+}
+
+test "the flipped lines are listed between the starts and the notes, if there are any" {
+  sketches = sketch.parse("at row 3, column 3\n#")
+  made = plan.plan(Request { patch: Patch { width: 11, height: 5 }, sketches, tries: 0 })
+  (row, column) = (Line { direction: :row, index: 4 }, Line { direction: :column, index: 1 })
+  cases: List<(List<Line>, List<Str>)> = [
+    ([], []),
+    ([row], ["flipped rows: 2, 5"]),
+    ([column], ["flipped columns: 2, 11"]),
+    ([column, row], ["flipped rows: 2, 5", "flipped columns: 2, 11"]),
+  ]
+
+  for (listed, lists) in cases {
+    after = flip(sketches, made, listed)
+    lines = describe(sketches, after, catalog(after.pattern)).cut_text("\n\n").0.lines()
+    expect lines[4..lines.size - 1] == lists and lines[lines.size - 1].starts_with("sketch 1 is ")
+  }
 }

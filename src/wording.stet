@@ -3,7 +3,7 @@ import ./catalog { Entry, find_entry }
 import ./change { Change }
 import ./forced { Demand, Disagreement }
 import ./nearest { is_within_limit, max_drawing_size }
-import ./pattern { Line }
+import ./pattern { Direction, Line }
 import ./plan { Plan, Refusal, Request }
 import ./shape { Square }
 import ./sketch { Sketch }
@@ -45,6 +45,18 @@ pub fn catalog_total(entries: [Entry]) -> Text {
   if entries.is_empty() { return "No closed shapes" }
   regions = entries.sum(entry => entry.regions.size)
   "{regions.with_noun("closed shape", "closed shapes")} of {entries.size.with_noun("kind", "kinds")}"
+}
+
+// Lists the rows that were flipped, and then the columns, leaving out a list that's empty.
+pub fn flip_lists(plan: Plan) -> List<Text> {
+  var lists = List<Text>()
+  for direction in Direction.all {
+    lines = plan.flipped.filter(line => line.direction == direction)
+    if lines.is_empty() { continue }
+    lists.push("flipped {direction.name}s: {lines.map(line => "{line.index + 1}").join(", ")}")
+  }
+
+  lists
 }
 
 // Says where each sketch went, and which entry it is.
