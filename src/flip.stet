@@ -35,15 +35,18 @@ pub fn flip(sketches: [Sketch], plan: Plan, listed: [Line]) -> Plan {
 // Returns the rows, or the columns, that are listed or whose mirror images are, in rising order.
 fn with_images(patch: Patch, listed: [Line], direction: Direction) -> List<Line> {
   asked = Set.of(listed)
-  count = patch.line_count(direction)
   var lines = List<Line>()
-  for index in 0..count {
+  for index in 0..patch.line_count(direction) {
     line = Line { direction, index }
-    image = Line { direction, index: fill.mirror(index, count) else index }
-    if asked.has(line) or asked.has(image) { lines.push(line) }
+    if asked.has(line) or asked.has(image_of(patch, line)) { lines.push(line) }
   }
 
   lines
+}
+
+// Returns the line's mirror image, or the line itself if it has none.
+pub fn image_of(patch: Patch, line: Line) -> Line {
+  Line { ..line, index: fill.mirror(line.index, patch.line_count(line.direction)) else line.index }
 }
 
 fn flipped_starts(pattern: Pattern, lines: Set<Line>, direction: Direction) -> List<Start> {

@@ -3,10 +3,12 @@ import cli
 import io
 import system
 import ./catalog { catalog }
+import ./flip { flip }
 import ./forced { Demand }
 import ./guide
+import ./line_numbers { LineNumbers }
 import ./nearest { TooLarge }
-import ./pattern { Patch }
+import ./pattern { Line, Patch }
 import ./plan { Refusal, Request }
 import ./repeat { Repeat }
 import ./sketch { Sketch, Unreadable }
@@ -23,6 +25,9 @@ data Options {
   seed: Int?,             // fill the free lines at random, instead of echoing the forced ones
   tries: Size = 100_000,  // how many dead ends the search for places may meet
   nearest: Bool,          // swap a drawing that can't be stitched for the nearest shape that can
+
+  flip_rows: LineNumbers?,     // start these rows and their mirror images the other way, as in 3,8
+  flip_columns: LineNumbers?,  // the same for the columns
 }
 
 Options is cli.Cli {
@@ -30,7 +35,9 @@ Options is cli.Cli {
   sketches as "SKETCHES",
   out as "-o --out FILE",
   rows as "--rows STARTS",
-  columns as "--columns STARTS"
+  columns as "--columns STARTS",
+  flip_rows as "--flip-rows LINES",
+  flip_columns as "--flip-columns LINES"
 }
 
 const refused_code: u8 = 1
@@ -38,6 +45,13 @@ const bad_input_code: u8 = 2
 const gave_up_code: u8 = 3
 
 data Stop { exit_code: u8, message: Text }
+
+fn lines_to_flip(options: Options) -> List<Line> {
+  var lines = List<Line>()
+  if options.flip_rows is some(rows) { lines.append(rows.lines(options.size, :row)) }
+  if options.flip_columns is some(columns) { lines.append(columns.lines(options.size, :column)) }
+  lines
+}
 
 fn read_sketches(options: Options) -> List<Sketch> {
   file = options.sketches else return []
@@ -78,6 +92,10 @@ fn run(options: Options) {
   claim if not options.nearest { nearest.swap_unstitchable never called }
 
   patch = options.size
+  listed = lines_to_flip(options) catch e {
+    fail Stop { exit_code: bad_input_code, message: wording.no_such_line(patch, e) }
+  }
+
   var given = List<Demand>()
   if options.rows is some(rows) { given.append(rows.demands(patch, :row)) }
   if options.columns is some(columns) { given.append(columns.demands(patch, :column)) }
@@ -91,7 +109,12 @@ fn run(options: Options) {
   }
 
   request = if options.nearest { with_nearest_shapes(asked) } else { asked }
-  made = plan.plan(request) catch refusal { fail refused(request, refusal) }
+  found = plan.plan(request) catch refusal { fail refused(request, refusal) }
+  made = flip(request.sketches, found, listed) catch e {
+    message = wording.would_open(request.sketches, found, listed, e)
+    fail Stop { exit_code: refused_code, message }
+  }
+
   entries = catalog(made.pattern)
   io.save_or_print(options.out?.path(), add => add(guide.draw(request.sketches, made, entries)))
   if options.out is not none {

@@ -1,9 +1,11 @@
 // Names lines, sketches, shapes and refusals as a stitcher reads them, counting from 1.
 import ./catalog { Entry, find_entry }
 import ./change { Change }
+import ./flip { WouldOpen, image_of }
 import ./forced { Demand, Disagreement }
+import ./line_numbers { NoSuchLine }
 import ./nearest { is_within_limit, max_drawing_size }
-import ./pattern { Direction, Line }
+import ./pattern { Direction, Line, Patch }
 import ./plan { Plan, Refusal, Request }
 import ./shape { Square }
 import ./sketch { Sketch }
@@ -99,6 +101,20 @@ pub fn refusal_message(request: Request, refusal: Refusal) -> Text {
 pub fn too_large(sketches: [Sketch], index: Int) -> Text {
   shape = sketches[index].shape
   "{sketch_name(sketches, index)} disagrees with itself and is {shape.width}x{shape.height}, but --nearest only changes drawings of up to {max_drawing_size}x{max_drawing_size}"
+}
+
+pub fn no_such_line(patch: Patch, missing: NoSuchLine) -> Text {
+  noun = missing.direction.name
+  "--flip-{noun}s lists {missing.number}, but a {patch} patch has {noun}s 1 to {patch.line_count(missing.direction)}"
+}
+
+pub fn would_open(sketches: [Sketch], plan: Plan, listed: [Line], refusal: WouldOpen) -> Text {
+  WouldOpen { index, line } = refusal
+  asked = if listed.has(line) { line } else { image_of(plan.pattern.patch, line) }
+  along = if asked == line { "it" } else { "its mirror image, {line_name(line)}" }
+  "--flip-{line.direction.name}s can't flip {line_name(asked)}: "
+    + "{sketch_name(sketches, index)} at {place_name(plan.corners[index])} "
+    + "has stitches on {along}, and would no longer be closed"
 }
 
 pub fn mirror_warning(request: Request) -> Text {

@@ -59,6 +59,15 @@ done > blocks
 expect_exit 0 timeout 5 "$PROGRAM" --nearest 15x15 blocks -o guide.svg
 expect_text out 'changed sketch 5: '
 
+# About the longest list that one argument can hold, given before the size and the sketches.
+printf 'at row 20001, column 1\n#\n' > dot
+expect_exit 0 "$PROGRAM" --flip-rows "$(seq -s , 20000)" --flip-columns 5 4x40001 dot -o guide.svg
+expect_text out ', 19999, 20000, 20003, 20004, '
+expect_text guide.svg ' 40002<'
+expect_text guide.svg '>flipped columns: 5<'
+expect_exit 2 "$PROGRAM" 9x9 --flip-rows ''
+expect_text err '--flip-rows must be'
+
 expect_exit 2 "$PROGRAM" 9x9 missing
 expect_text err 'no such file or folder'
 
