@@ -21,6 +21,13 @@ pub LineNumbers is FromText {
 }
 
 pub fn LineNumbers.lines(self, patch: Patch, direction: Direction) -> List<Line> {
+  claim succeeds == every number in @numbers { 1 <= number <= patch.line_count(direction) }
+  claim if succeeds {
+    result.size == @numbers.size and every at, line in result {
+      line.direction == direction and line.index + 1 == @numbers[at]
+    }
+  }
+
   for number in @numbers {
     if not (1 <= number <= patch.line_count(direction)) { fail NoSuchLine { direction, number } }
   }
