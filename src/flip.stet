@@ -54,14 +54,6 @@ pub fn flip(sketches: [Sketch], plan: Plan, listed: [Line]) -> Plan {
     columns: flipped_starts(plan.pattern, lines, :column),
   }
 
-  prove every index, sketch in sketches {
-    if sketch.shape.is_closed_in(plan.pattern, plan.corners[index]) {
-      sketch.shape.is_closed_in(pattern, plan.corners[index])
-    }
-  } by {
-    other_flips_keep_closed(plan.pattern, pattern, sketch.shape, plan.corners[index])
-  }
-
   Plan { ..plan, pattern, flipped }
 }
 

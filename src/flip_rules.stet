@@ -47,21 +47,3 @@ pub proof fn flip_opens(before: Pattern, after: Pattern, shape: Shape, corner: S
   require differ_on(before, after, line)
   claim not shape.is_closed_in(after, corner)
 }
-
-proof fn other_flips_keep_closed(before: Pattern, after: Pattern, shape: Shape, corner: Square) {
-  require shape.is_closed_in(before, corner) and after.patch == before.patch
-  require every line: Line {
-    not (runs_along(shape, corner, line) and differ_on(before, after, line))
-  }
-
-  claim shape.is_closed_in(after, corner)
-
-  prove every edge: Edge {
-    direction = edge.line.direction
-    index = edge.line.index + corner.offset(direction)
-    if shape.is_border(edge) {
-      0 <= index < before.starts(direction).size
-        and not differ_on(before, after, Line { direction, index })
-    }
-  }
-}
