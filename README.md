@@ -89,14 +89,37 @@ the new shape's own corner. The summary and the guide picture each change, again
 `#` is kept, `+` is added and `-` is taken away. The drawing has to fit the patch and its place, and be
 at most 13x13, not counting margins. Otherwise it's refused, with exit code 1.
 
+## Flipping lines
+
+To see a pattern with a few lines started the other way, add `--flip-rows` or `--flip-columns`. Each
+takes line numbers as the guide shows them, in any order, with commas between.
+
+    ./onestitch 7x7 --seed 5 --flip-rows 2 --flip-columns 8,3 -o guide.svg
+
+The pattern is found as usual. Then each listed line flips once, and so does its mirror image if it has
+one, even if `--rows` or `--columns` gave its start. The starts, the chart, the catalog and the notes are
+those of the flipped pattern, and the marks for forced lines stay as they were. The summary and the
+guide list all that flipped:
+
+    flipped rows: 2, 7
+    flipped columns: 1, 3, 6, 8
+
+A list that's empty, or has anything but the numbers of the patch's lines, is a bad option.
+
+Your sketches stay closed and in their places. So if a sketch's outline runs along a listed line or its
+mirror image, you get no guide, and the exit code is 1:
+
+    onestitch: --flip-rows can't flip row 3: sketch 1 (cross) at row 3, column 3 has stitches on it, and would no longer be closed
+
 ## What's proved
 
 The proofs begin with the sketches' squares, once they've been read, and end with the pattern and its
 catalog, before those are drawn. They don't show that a run ends, or that it doesn't panic.
 
 - **Stitches.** Every row and column begins as its start says, and alternates to its end.
-- **Sketches.** A pattern that's found has every start that you gave. Every sketch is on the patch and
-  stitched all the way around, at the place that's reported. This relies on the check below.
+- **Sketches.** A pattern that's found has every start that you gave, until you flip it. Every sketch is
+  on the patch and stitched all the way around, at the place that's reported. This relies on the check
+  below.
 - **Refusals.** If sketches are refused, no pattern on that patch has them all, the way up that you
   drew them, along with the starts that you gave. Giving up isn't a refusal, and never happens if every
   sketch has a place.
@@ -115,9 +138,14 @@ catalog, before those are drawn. They don't show that a run ends, or that it doe
   and added ones are exactly the new shape. If you gave a place, the new shape lies there as pictured.
 - **The nearest shape.** None of the shapes that are tried, at any place that's tried, differs from the
   filled drawing in fewer squares. Filling it, choosing what to try and breaking ties are only tested.
+- **Flips.** A line's start changes just when you listed it or its mirror image, and the lines that are
+  recorded as flipped are exactly those, in rising order. Every sketch stays closed at its place, the
+  forced lines are the same, and two mirror images start alike just if they did before. A flip is only
+  refused if it would open the named sketch, on the named line. Reading your list from the command
+  line, and writing out what flipped, are only tested.
 
-The claims are on `plan`, `catalog`, `swap_unstitchable` and `best_laid`, and their terms are in
-src/plan_rules.stet, src/catalog_rules.stet and src/nearest_rules.stet.
+The claims are on `plan`, `catalog`, `swap_unstitchable`, `best_laid` and `flip`, and their terms are in
+src/plan_rules.stet, src/catalog_rules.stet, src/nearest_rules.stet and src/flip_rules.stet.
 
 ## What's checked on every run
 
@@ -147,8 +175,9 @@ place.
 - The guide, which is read back and compared with the pattern: its stitches, line numbers, start
   marks, shading, letters, gold edges, pictures of changes and catalog cards, and that they fit on the
   page. No test renders it.
-- That all of each note and caption is on the page, going by the widths of DejaVu Sans and Liberation
-  Sans, and square Japanese characters. A much wider font or symbol could still overflow.
+- That all of each note, caption and list of flipped lines is on the page, going by the widths of DejaVu
+  Sans and Liberation Sans, and square Japanese characters. A much wider font or symbol could still
+  overflow.
 - Reading sketches and options, and the text of the summary and the refusals, counts included. Every
   file of up to six lines of six kinds is compared with a plain model, and those of up to four are read
   with every mix of line ends.

@@ -29,6 +29,10 @@ expect_exit 0 "$PROGRAM" 45x35 --seed 5 -o guide.svg
 expect_exit 0 "$PROGRAM" 23x23 --rows 0110 --columns 0110
 expect_text out 'A × 36'
 
+expect_exit 0 "$PROGRAM" 7x7 --seed 5 --flip-rows 2 --flip-columns 8,3 -o guide.svg
+expect_text out 'flipped rows: 2, 7'
+expect_text out 'flipped columns: 1, 3, 6, 8'
+
 expect_exit 1 "$PROGRAM" 9x9 "$garden"
 expect_text err 'conflict on '
 
