@@ -1,0 +1,39 @@
+# Reviews
+
+## 2027-01-07, after `--flip-rows` and `--flip-columns`
+
+No bug found.
+
+### What was tried
+- About 65,000 random requests on patches of up to 13x13, against a separate model: refusals, mirroring,
+  the catalog, the notes, and the guide's stitches and shading. Each that succeeded was run again with
+  random flips. All agreed.
+- About 14,000 requests of up to seven sketches on patches of up to 201x201. None panicked or took over
+  5 s, 60 gave up, and every guide matched its summary.
+- About 22,000 drawings of up to 5x5 with `--nearest`, against a separate model. All agreed.
+- Catalogs given back as sketches, 1,000 copies of one shape (gives up in 18 s), and 3001x3001 (5 s).
+- Odd names, headings, line ends, encodings and options. A file cut short, the program's own output as
+  its input, saving over the sketches through links, a full disk, and six runs that save to one file.
+- Guides in Chromium, with long names in several scripts. No note left the page.
+
+### For the owner to decide
+README.md or NOTES.md allows each of these, but each could hurt a user.
+
+1. **A flip along a sketch is refused,** though the ticket flips every listed line. With a 3x3 cross,
+   `15x15 --flip-rows 7` gives code 1 and no guide. This is the open question in NOTES.md.
+2. **A repeated option drops the earlier list, with no warning.** `7x7 --seed 5 --flip-rows 2 --flip-rows 3`
+   flips rows 3 and 6, and not row 2. The earlier list isn't checked either, so
+   `--flip-rows x --flip-rows 2` gives code 0.
+3. **`--nearest` can hide a slip in the file.** Two 3x3 crosses with only a comment between them are read as
+   one drawing. The refusal suggests `--nearest`, which then makes one 3x5 shape of them, with code 0.
+   Likewise, the rows `XXX`, `###`, `###` become a cross named XXX, where the block that was meant would
+   become a 5x5 flower. The picture of the change is the only sign, besides that name.
+4. **A misworded place can pass as a name.** A cross headed `cross At (2,5)`, `cross at: 2,5` or
+   `cross r2 c5` goes to row 4, column 4 of a 9x9 patch, with code 0.
+5. **The search gives up on some small requests that can be met.** Twelve single squares on 7x7 give code 3,
+   though `--rows 1 --columns 1` holds sixteen. `--tries 200000` settles it.
+6. **A solid sketch may come out with a hole.** README.md's flower has 13 squares, and its note names an
+   entry of 12, since the middle square is a closed shape of its own.
+
+Also noticed: in DejaVu Sans, the captions of three catalog cards of `301x301 --seed 3`, such as
+"217x133, 3,936 squares", run about 12 pixels into the next card's. They didn't in the default font.
