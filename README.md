@@ -113,16 +113,18 @@ mirror image, you get no guide, and the exit code is 1:
 
 ## What's proved
 
-The proofs begin with the sketches' squares, once they've been read, and end with the pattern and its
-catalog, before those are drawn. They don't show that a run ends, or that it doesn't panic.
+The proofs cover the steps that swap drawings, find the pattern, flip lines and make the catalog. Reading
+your sketches and options, passing each step's answer to the next, and writing the guide, the summary
+and the messages are only tested. The proofs don't show that a run ends, or that it doesn't panic.
 
 - **Stitches.** Every row and column begins as its start says, and alternates to its end.
 - **Sketches.** A pattern that's found has every start that you gave, until you flip it. Every sketch is
   on the patch and stitched all the way around, at the place that's reported. This relies on the check
-  below.
-- **Refusals.** If sketches are refused, no pattern on that patch has them all, the way up that you
-  drew them, along with the starts that you gave. Giving up isn't a refusal, and never happens if every
-  sketch has a place.
+  below. A solid drawing may still have other shapes stitched inside it.
+- **Refusals.** If sketches are refused for conflicting or not fitting, no pattern on that patch has
+  them all as you asked: the way up that you drew them, with the places and starts that you gave, and
+  with a shape of its own for each that has no place. Giving up isn't a refusal, and never happens if
+  every sketch has a place.
 - **What a refusal names.** In a conflict, both sides are starts that you gave or that the named
   sketches need at the named places, and they start the named line differently. A sketch that's said
   to disagree with itself does so on the named line, and one that's said not to fit doesn't.
@@ -132,17 +134,18 @@ catalog, before those are drawn. They don't show that a run ends, or that it doe
   share an entry just when one is a moved, turned or mirrored copy of the other. The entry's shape is
   such a copy too, and is the same way up as one of them.
 - **What `--nearest` changes.** Nothing is swapped without that option. With it, a sketch is swapped just
-  when it disagrees with itself, and the swap only refuses a sketch that doesn't fit, or one that
-  disagrees with itself and is over 13x13. The claims above are then about the new shapes.
+  when it disagrees with itself. The swap only refuses a sketch that doesn't fit, or one that needs
+  swapping and is over 13x13. The rules above are then about the new shapes. So if those conflict,
+  other shapes near your drawings might still work.
 - **The picture of a change.** Its kept and taken away squares are exactly your drawing, and its kept
   and added ones are exactly the new shape. If you gave a place, the new shape lies there as pictured.
-- **The nearest shape.** None of the shapes that are tried, at any place that's tried, differs from the
-  filled drawing in fewer squares. Filling it, choosing what to try and breaking ties are only tested.
+- **The nearest shape.** Only the comparison is proved: no shape that's tried, at any place that's tried,
+  is nearer to your filled drawing than the winner. Filling the holes, choosing what to try, breaking
+  ties, and making your new sketch and its place from the winner are only tested.
 - **Flips.** A line's start changes just when you listed it or its mirror image, and the lines that are
   recorded as flipped are exactly those, in rising order. Every sketch stays closed at its place, the
   forced lines are the same, and two mirror images start alike just if they did before. A flip is only
-  refused if it would open the named sketch, on the named line. Reading your list from the command
-  line, and writing out what flipped, are only tested.
+  refused if it would open the named sketch, on the named line.
 
 The claims are on `plan`, `catalog`, `swap_unstitchable`, `best_laid` and `flip`, and their terms are in
 src/plan_rules.stet, src/catalog_rules.stet, src/nearest_rules.stet and src/flip_rules.stet.
