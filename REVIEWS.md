@@ -37,3 +37,42 @@ README.md or NOTES.md allows each of these, but each could hurt a user.
 
 Also noticed: in DejaVu Sans, the captions of three catalog cards of `301x301 --seed 3`, such as
 "217x133, 3,936 squares", run about 12 pixels into the next card's. They didn't in the default font.
+
+## 2027-01-07, a second look at the same code
+
+No bug found.
+
+### What was tried
+This review looked at sizes that the first left out: more sketches, larger drawings and long narrow patches.
+- 4,000 requests of up to 24 shapes cut from a known pattern, on patches of 14 to 61 squares a side, some
+  with places and given starts. All were met, with the right notes, and each mirrored as well as its source,
+  but for one that warned. Their starts, given back as options, gave the same catalog.
+- About 170 such requests of up to 60 shapes, on patches of up to 301x301. None that could be met was refused.
+- 2,000 requests for copies of two or three small shapes, mostly on strips. None panicked or took over 5 s,
+  no refusal was found to blame a bystander, and 207 gave up.
+- About 5,900 damaged copies of known loops of 7 to 15 squares across, with `--nearest` and a place near the
+  patch's edge. Each answer kept the rules, and was at least as near as its source, where that was allowed.
+- Names with markup, joiners, noncharacters and right-to-left text, whose guides were all well-formed XML.
+  Files joined together, and sketches from a pipe.
+- Runs killed while they save, and a patch too large for memory. The earlier guide was kept whole, though
+  one kill left a hidden temporary file beside it.
+
+### For the owner to decide
+Nothing rules these out, but each could hurt a user. The six above still stand.
+
+7. **A place that's commented out within a heading still counts.** Only a whole line can be a comment, so
+   `cross // at row 2, column 2` is a sketch named `cross //`, fixed at that place. With a single square
+   at the same place, 9x9 is refused as a conflict. With the heading `cross`, it succeeds.
+8. **Raising `--tries` may not help, even where the shapes fit easily.** Twenty 3x3 crosses and four of
+   README.md's flowers give up on 101x7, and still do after 58 s with `--tries 3000000`. Adding
+   `--rows 10110110` finds places at once, but the message doesn't suggest giving starts.
+9. **Starts beyond the last line are dropped, with no warning.** `5x5 --rows 0101011111` uses `010101`, with
+   code 0. So starts copied from a larger patch, or given with the size the wrong way around, make another
+   pattern. A line beyond the patch in `--flip-rows` is refused.
+10. **Leaving out the guide's name loses the sketches.** `9x9 -o shapes.txt` saves a guide over shapes.txt,
+    with code 0, since only the file that's read as sketches is protected.
+11. **A file with no sketches passes without a word.** An empty one, or one that's all comments, gives the
+    same guide as no file, with code 0.
+
+Also noticed: 60 different shapes on 301x301 took up to 69 s, in that case only to warn that mirroring gave
+up. `-o /dev/stdout` puts the summary after the guide, so what it prints isn't valid SVG.
