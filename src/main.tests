@@ -260,6 +260,28 @@ test "the sketches are never overwritten" with scenarios {
   })
 }
 
+fn not_replaced(name: Str) -> CommandResult {
+  CommandResult {
+    exit_code: 2,
+    stderr: "onestitch: won't save over {name}, which isn't empty and doesn't begin with <svg, as a guide does\n",
+  }
+}
+
+test "leaving out the guide's name doesn't lose the sketches" with scenarios {
+  with_tool(() => {
+    sketches = "cross\n.#.\n###\n.#.\n"
+    write_file("shapes.txt", sketches)
+    write_file("guide.svg", "<svg xmlns=\"http://www.w3.org/2000/svg\"></svg>\n")
+    slip = run_command("9x9 -o shapes.txt")
+    expect read_file("shapes.txt") == sketches
+    expect slip == not_replaced("shapes.txt")
+
+    expect run_command("3x3 shapes.txt -o guide.svg")
+      == CommandResult { stdout: cross_summary("sketch 1 (cross) is shape A, at row 1, column 1") }
+    expect read_file("guide.svg") == run_command("3x3 shapes.txt").stdout
+  })
+}
+
 test "a seed chooses a pattern, and always the same one" with scenarios {
   with_tool(() => {
     first = run_command("15x15 --seed 1")
