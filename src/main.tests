@@ -1,5 +1,5 @@
 // These tests run the real main on a simulated machine.
-import server/scenarios { CommandResult, read_file, run_command, write_file }
+import server/scenarios { CommandResult, read_file, read_file_bytes, run_command, write_file }
 import ./helpers { Motif, long_name }
 
 fn with_tool(scene: fn()) { scenarios.run(main, autostart: false, scene) }
@@ -279,6 +279,40 @@ test "leaving out the guide's name doesn't lose the sketches" with scenarios {
     expect run_command("3x3 shapes.txt -o guide.svg")
       == CommandResult { stdout: cross_summary("sketch 1 (cross) is shape A, at row 1, column 1") }
     expect read_file("guide.svg") == run_command("3x3 shapes.txt").stdout
+  })
+}
+
+// Checks what saving does to a file that holds this, whatever it's called.
+fn expect_kept_unless_a_guide(contents: [u8]) {
+  with_tool(() => {
+    write_file("in", "#")
+    for name in ["shapes.txt", "guide.svg"] {
+      for arguments in ["3x3", "3x3 in"] {
+        write_file(name, contents)
+        saved = run_command("{arguments} -o {name}")
+        if contents.is_empty() or contents.starts_with("<svg") {
+          expect saved.exit_code == 0 and read_file(name) == run_command(arguments).stdout
+        } else {
+          expect read_file_bytes(name) == contents and saved == not_replaced(name)
+        }
+      }
+    }
+  })
+}
+
+test "a file is replaced just if it's empty or begins as a guide does" (rest: List<u8>)
+    with scenarios {
+  start = each("", "<", "<sv", "<svg", "<SVG", " <svg", "\u{feff}<svg", "// <svg\n#\n", "#", "\n")
+  expect_kept_unless_a_guide(concat([start, rest]))
+}
+
+test "a file that can't be replaced is refused before the sketches are read" with scenarios {
+  with_tool(() => {
+    write_file("shapes.txt", "#")
+    write_file("mistyped", "#x")
+    write_file("unstitchable", "##")
+    expect run_command("9x9 {each("missing", "mistyped", "unstitchable")} -o shapes.txt")
+      == not_replaced("shapes.txt")
   })
 }
 

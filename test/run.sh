@@ -72,6 +72,41 @@ expect_text guide.svg '>flipped columns: 5<'
 expect_exit 2 "$PROGRAM" 9x9 --flip-rows ''
 expect_text err '--flip-rows must be'
 
+# Sketches are kept by whatever name -o reaches them, and a link to a guide is followed.
+cp "$garden" kept
+ln -s kept link
+ln -s link far_link
+ln kept hard_link
+for name in kept link far_link hard_link "/dev/..$PWD/kept"; do
+  expect_exit 2 "$PROGRAM" 9x9 -o "$name"
+  expect_text err "$name"
+  cmp "$garden" "$name"
+done
+
+ln -s guide.svg guide_link
+expect_exit 0 "$PROGRAM" 2x3 -o guide_link
+expect_text guide.svg '2 × 3 squares'
+
+# So are sketches that are saved during a run. This one waits for its own to come down a pipe.
+mkfifo pipe
+timeout 60 sh -c '{ cp "$1" late; echo "#"; } > pipe' sh "$garden" &
+expect_exit 2 "$PROGRAM" 9x9 pipe -o late
+wait
+cmp "$garden" late
+
+# Devices and pipes are written to, and so is a standard stream that's being added to a file.
+expect_exit 0 "$PROGRAM" 2x3 -o /dev/null
+timeout 60 cat pipe > piped &
+expect_exit 0 timeout 60 "$PROGRAM" 2x3 -o pipe
+wait
+cmp guide.svg piped
+for stream in /dev/stdout /dev/stderr /dev/fd/1 /dev/fd/2 /proc/self/fd/1 /proc/self/fd/2; do
+  echo earlier > log
+  "$PROGRAM" 2x3 -o "$stream" >> log 2>&1
+  expect_text log earlier
+  expect_text log '</svg>'
+done
+
 expect_exit 2 "$PROGRAM" 9x9 missing
 expect_text err 'no such file or folder'
 
