@@ -5,6 +5,9 @@
   `--flip-columns` says to flip every listed line and its mirror image, but if a sketch's outline runs
   along either of them, that breaks rule 2. For now the rule wins, and the run is refused. The other
   choices are to leave that line alone with a warning, or to let a flip lose a sketch.
+- Should `-o` look at more than a file's first four bytes? A file of sketches whose very first line is a
+  name that begins with `<svg` passes for a guide, which breaks rule 13 unless it's named as the
+  sketches. For now it may be replaced, since the ticket says that this is how to tell a guide.
 
 ## Rules that must always hold
 1. Every row and column alternates stitch and gap, from one end to the other.
@@ -25,6 +28,7 @@
     squares changed.
 12. A line is flipped only if I listed it or its mirror image, and I'm told of every line that was
     flipped.
+13. Saving with `-o` never destroys a file of sketches, whether or not I named it as my sketches.
 
 ## Other rules
 - The patch's border is stitched. A size counts squares, so a 5x3 patch has 6 columns and 4 rows, and
@@ -77,6 +81,11 @@
 - A list of lines to flip has only digits and commas, so a space or a stray comma makes it a bad option.
   It's checked before the sketches are read. If the option is given twice, the last list counts.
 - The guide breaks a long list of flipped lines at its spaces. The summary keeps it on one line.
-- A refusal leaves an earlier guide as it was, and the guide is never saved over the sketches.
+- A refusal leaves an earlier guide as it was.
+- The file that `-o` names is checked before the sketches are read, and again just before the guide is
+  saved. One that isn't empty and can't be read is refused.
+- Standard output and standard error count as devices, even when the shell is adding them to a file, if
+  `-o` names them as /dev/stdout, /dev/stderr, or 1 or 2 in /dev/fd or /proc/self/fd. By any other name,
+  such as a link of your own, that file is checked like any other.
 - A side can be up to 16,777,216 squares, which is only what the arithmetic holds. Memory runs out
   first, at about 75 bytes a square.

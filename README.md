@@ -21,6 +21,10 @@ In `--rows` and `--columns`, 1 is a stitch, 0 is a gap and a dot leaves the line
 write repeats across the patch. Free lines echo the forced ones, as in a kaleidoscope, unless you
 give a `--seed`.
 
+`-o` only replaces a file that's empty or begins with `<svg`, as a guide does, whatever its name. Any
+other file, or a link to one, is refused with exit code 2 and left as it was. So is the file that you
+named as your sketches. New files, devices and pipes are written to as usual.
+
 ## Sketches
 
 Draw each shape with `#`, and put a blank line between them. A heading may name the shape, and may say
@@ -146,9 +150,12 @@ and the messages are only tested. The proofs don't show that a run ends, or that
   recorded as flipped are exactly those, in rising order. Every sketch stays closed at its place, the
   forced lines are the same, and two mirror images start alike just if they did before. A flip is only
   refused if it would open the named sketch, on the named line.
+- **Saving.** The command changes no file but by saving the guide, and only saves to a name that has
+  passed the check for `-o`. That the check refuses the right files is only tested.
 
 The claims are on `plan`, `catalog`, `swap_unstitchable`, `best_laid` and `flip`, and their terms are in
-src/plan_rules.stet, src/catalog_rules.stet, src/nearest_rules.stet and src/flip_rules.stet.
+src/plan_rules.stet, src/catalog_rules.stet, src/nearest_rules.stet and src/flip_rules.stet. Those
+on saving are at the top level of src/main.stet.
 
 ## What's checked on every run
 
@@ -181,6 +188,7 @@ place.
 - That all of each note, caption and list of flipped lines is on the page, going by the widths of DejaVu
   Sans and Liberation Sans, and square Japanese characters. A much wider font or symbol could still
   overflow.
+- Which files `-o` refuses, with random contents, through links, and when one is saved during a run.
 - Reading sketches and options, and the text of the summary and the refusals, counts included. Every
   file of up to six lines of six kinds is compared with a plain model, and those of up to four are read
   with every mix of line ends.

@@ -10,6 +10,9 @@ import ./sketch { Sketch }
 import ./wording
 import ./wrap { fits, wrap }
 
+// Every guide begins with this.
+pub const opening = "<svg"
+
 const style: Html = embed "guide_style.svg"
 
 // Each is dark enough for white thread to show on it. The letters tell apart entries that share

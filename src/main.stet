@@ -44,6 +44,13 @@ const refused_code: u8 = 1
 const bad_input_code: u8 = 2
 const gave_up_code: u8 = 3
 
+// The only file that's ever written is one that `may_save_to` has allowed.
+claim never uses files except [files.read, io.save_or_print]
+
+claim before io.save_or_print(out, _) {
+  if out is some(path) { last may_save_to(path) returned true }
+}
+
 data Stop { exit_code: u8, message: Text }
 
 fn lines_to_flip(options: Options) -> List<Line> {
@@ -53,12 +60,36 @@ fn lines_to_flip(options: Options) -> List<Line> {
   lines
 }
 
-fn read_sketches(options: Options) -> List<Sketch> {
-  file = options.sketches else return []
-  if options.out is some(out) and io.is_same_file(file.path(), out.path()) {
+// Writing to one of these replaces nothing, even if the shell has sent the stream to a file.
+const standard_streams: List<Text> = [
+  "/dev/stdout", "/dev/fd/1", "/proc/self/fd/1",
+  "/dev/stderr", "/dev/fd/2", "/proc/self/fd/2",
+]
+
+// Of ordinary files, only an empty one or an earlier guide may be replaced.
+fn may_save_to(path: Path) -> Bool {
+  if standard_streams.has(path.display()) { return true }
+  stat = io.stat(path) else return true
+  if stat.kind != :file or stat.size == 0 { return true }
+  io.open(path).read_exact(0, guide.opening.size) == guide.opening.bytes
+}
+
+fn check_out_file(options: Options) {
+  out = options.out else return
+  if options.sketches is some(file) and io.is_same_file(file.path(), out.path()) {
     fail Stop { exit_code: bad_input_code, message: "the guide would overwrite the sketches" }
   }
 
+  if not may_save_to(out.path()) {
+    fail Stop {
+      exit_code: bad_input_code,
+      message: "won't save over {out.text()}, which isn't empty and doesn't begin with {guide.opening}, as a guide does",
+    }
+  }
+}
+
+fn read_sketches(options: Options) -> List<Sketch> {
+  file = options.sketches else return []
   sketch.parse(io.read_text(file.path())) catch Unreadable { line_number, problem } {
     fail Stop {
       exit_code: bad_input_code,
@@ -96,6 +127,8 @@ fn run(options: Options) {
     fail Stop { exit_code: bad_input_code, message: wording.no_such_line(patch, e) }
   }
 
+  check_out_file(options)
+
   var given = List<Demand>()
   if options.rows is some(rows) { given.append(rows.demands(patch, :row)) }
   if options.columns is some(columns) { given.append(columns.demands(patch, :column)) }
@@ -116,7 +149,11 @@ fn run(options: Options) {
   }
 
   entries = catalog(made.pattern)
-  io.save_or_print(options.out?.path(), add => add(guide.draw(request.sketches, made, entries)))
+  svg = guide.draw(request.sketches, made, entries)
+
+  // A search can take minutes, and sketches may have been saved there meanwhile.
+  check_out_file(options)
+  io.save_or_print(options.out?.path(), add => add(svg))
   if options.out is not none {
     io.write_stdout(summary.describe(request.sketches, made, entries))
   }

@@ -43,10 +43,10 @@ test "bad options and files end with 2" with scenarios {
 fn expect_stop(arguments: Str, sketches: Str, exit_code: u8, message: Str) {
   with_tool(() => {
     write_file("in", sketches)
-    write_file("guide.svg", "old")
+    write_file("guide.svg", "<svg>old</svg>")
     expect run_command("{arguments} in -o guide.svg")
       == CommandResult { exit_code, stderr: "onestitch: {message}\n" }
-    expect read_file("guide.svg") == "old"
+    expect read_file("guide.svg") == "<svg>old</svg>"
   })
 }
 
