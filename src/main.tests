@@ -646,6 +646,44 @@ test "--nearest isn't suggested for a larger drawing" with scenarios {
   )
 }
 
+test "a place that's commented out doesn't count, and a row may have a comment" with scenarios {
+  sketches = """
+    cross // at row 2, column 2
+    // Under the heading.
+    .#. // the top
+    ###//##
+    .#.
+    // Below it.
+
+    dot at row 2, column 2// the #1 knot, at the knee
+    #
+
+    """
+
+  stdout = """
+    rows     00011000
+      forced  ^^^^^
+    columns  00011000
+      forced  ^^^^^
+    sketch 1 (cross) is shape A, at row 3, column 3
+    sketch 2 (dot) is shape B, at row 2, column 2
+
+    9 closed shapes of 2 kinds
+
+    A × 1 (3x3, 5 squares)
+    .#.
+    ###
+    .#.
+
+    B × 8 (1x1, 1 square)
+    #
+
+    """
+
+  plain = "cross // at row 2, column 2\n.#.\n###\n.#.\n\ndot at row 2, column 2\n#\n"
+  expect_summary("7x7 in", each(plain, sketches), stdout)
+}
+
 test "a row flips with its mirror image" with scenarios {
   stdout = """
     rows     11000011
