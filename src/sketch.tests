@@ -166,6 +166,40 @@ test "the kind of line ends makes no difference to the sketches, or to a refusal
   }
 }
 
+// Adding the comment to any line that isn't blank leaves the sketches, or the refusal, as they
+// were.
+fn expect_ignored(lines: [Text], comment: Str) {
+  expected = answer(lines.join("\n"))
+  for index, line in lines {
+    if line.is_empty() { continue }
+    var commented = copy lines
+    commented[index].add(comment)
+    expect answer(commented.join("\n")) == expected
+  }
+}
+
+test "a comment's words never change the sketches" (words: Text) {
+  lines: List<Text> = [
+    "// Mine.",
+    "a/b",
+    "...",
+    " #",
+    "###",
+    ".#.",
+    "",
+    "dot at row 2, column 5",
+    "#",
+  ]
+  expect_ignored(lines, "{each("", " ", "\t")}//{words.replace("\r", "").replace("\n", "")}")
+}
+
+test "a comment that looks like a place or a row changes no sketch, and no refusal" {
+  words = each("", " at row 2, column 2", " At 2,5", "#", ".", "/", " a // b", "\u{1b}\u{2028}#")
+  for lines in every_list(Typed.all, 4) {
+    expect_ignored(lines.map(line => line.text), "//{words}")
+  }
+}
+
 test "any text is read or refused" (text: Text) {
   _ = parse(text) catch _ {}
 }
