@@ -29,6 +29,7 @@
 12. A line is flipped only if I listed it or its mirror image, and I'm told of every line that was
     flipped.
 13. Saving with `-o` never destroys a file of sketches, whether or not I named it as my sketches.
+14. The words in a comment never change my answer.
 
 ## Other rules
 - The patch's border is stitched. A size counts squares, so a 5x3 patch has 6 columns and 4 rows, and
@@ -65,6 +66,7 @@
 - A long note is broken at spaces where it can be, and otherwise between characters. The room that's
   allowed for each character is generous, so a line may end well short of the page's edge.
 - If nothing is forced in one direction, its lines are filled as by `--seed 0`.
+- A file of sketches has to be UTF-8 throughout, comments included, or it's refused as a bad file.
 - In a heading, the last word `at` begins the place, so a name that has that word needs a place too.
 - In the rule about `At` before a number, any kind of space ends a word, and a digit may be of any
   script, so `十字　At　２，５` is refused too.

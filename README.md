@@ -32,7 +32,7 @@ where its top left corner goes, not counting any margin of dots. Without a place
 fits. It's never turned. Lines may end in LF, CR LF or a bare CR, in any mix.
 
     // Lines like this one are comments.
-    flower
+    flower  // and so is the rest of this one
     ..#..
     .###.
     #####
@@ -56,6 +56,9 @@ you get a less symmetric guide, and a warning that says so.
 Write a place just as in `cross at row 2, column 1`. A heading with no place is refused as a misworded
 one if it numbers a row or a column, or has the word `at`, with any capitals, right before a word that
 begins with a digit, as in `cross At 2,5`. Other wordings, such as `cross @ 2,5`, may pass as names.
+
+`//` begins a comment wherever it stands, in a heading or a row too, and the comment runs to the end of
+its line. So no name has `//` in it. A line with nothing but a comment isn't a blank line.
 
 A heading needs a blank line between it and the drawing above, and a comment doesn't count as one. So
 a mistyped row, such as `XXX`, is refused with its line's number. But a mistyped first row with no `#`
@@ -191,7 +194,7 @@ place.
 - Which files `-o` refuses, with random contents, through links, and when one is saved during a run.
 - Reading sketches and options, and the text of the summary and the refusals, counts included. Every
   file of up to six lines of six kinds is compared with a plain model, and those of up to four are read
-  with every mix of line ends.
+  with every mix of line ends, and with a comment after each line.
 
 The catalog is also compared with a separate plain version, on every 5x5 pattern and on larger random
 ones, and with published theorems about hitomezashi loops.

@@ -4,6 +4,8 @@
 //     .#.
 //     ###
 //     .#.
+//
+// A comment runs from // to the end of its line.
 import unicode
 import ./change { Change }
 import ./pattern { Patch, Pattern }
@@ -62,12 +64,13 @@ pub fn parse(text: Str) -> List<Sketch> {
   var sketches = List<Sketch>(), draft: Draft? = none
   for index, line in lf_text.lines() {
     line_number = index + 1
-    content = line.trim()
-    if content.starts_with("//") { continue }
+    (written, comment) = line.cut_text("//")
+    content = written.trim()
+    if content.is_empty() and comment is not none { continue }
 
     if content.has('#') or content.starts_with(".") {
       var current = draft.take() else Draft { line_number }
-      current.add_row(line.trim_end(), line_number)
+      current.add_row(written.trim_end(), line_number)
       draft = current
     } else {
       // Words just below a drawing may be a mistyped row of it.
