@@ -185,6 +185,15 @@ test "a comment isn't the blank line before a heading" with scenarios {
   )
 }
 
+test "a comment isn't the blank line between drawings, even with --nearest" with scenarios {
+  expect_stop(
+    each("9x9 --nearest", "9x9"),
+    "// first\n.#.\n###\n.#.\n// second\n  // in white\n.#.\n###\n.#.\n",
+    2,
+    "in:7: a blank line goes between drawings, and a comment can't stand between a drawing's rows",
+  )
+}
+
 // Returns the summary of a 3x3 patch that a cross fills, with these notes.
 fn cross_summary(notes: Str) -> Text {
   "rows     0110\n  forced ^^^^\ncolumns  0110\n  forced ^^^^\n{notes}\n\n"
