@@ -110,7 +110,8 @@ table Typed | text: Str {
 data WrongLine { line_number: Int }
 
 // What the stitcher meant: the lines between blank ones are one sketch, and only the first of them
-// may be a name. Fails with the first line that's wrong.
+// may be a name. A drawing's rows are on lines that follow one another. Fails with the first line
+// that's wrong.
 fn meant(lines: [Typed]) -> List<(Text?, Square?, Text)> {
   numbered = List.filled_by(lines.size, index => (index + 1, lines[index]))
   written = numbered.filter(line => line.1 != :comment)
@@ -119,8 +120,9 @@ fn meant(lines: [Typed]) -> List<(Text?, Square?, Text)> {
     (top, first) = block.first() else continue
     rows = if first == :words { block[1..] } else { block }
     if rows.is_empty() or rows[0].1 == :words { fail WrongLine { line_number: top } }
-    for (line_number, row) in rows {
-      if row is :bad_row | :words { fail WrongLine { line_number } }
+    for index, (line_number, row) in rows {
+      is_apart = line_number != rows[0].0 + index
+      if is_apart or row is :bad_row | :words { fail WrongLine { line_number } }
     }
 
     width = if rows.any(row => row.1 == :long_row) { 2 } else { 1 }
@@ -141,6 +143,14 @@ test "every drawing is read whole, as one sketch, or the line that's wrong is na
 
     expect read(text) == sketches
   }
+}
+
+test "a comment never joins two rows, whatever is in them" {
+  rows: List<Text> = ["#", " #", "...", "# // a row"]
+  (upper, lower) = (each(rows), each(rows))
+  comments = each("//\n", " \t// #\n").repeat(each(1..=3))
+  above = "{each("", "name\n", "#\n")}{upper}\n{comments}"
+  expect parse("{above}{lower}\n#") fails Unreadable { line_number: above.count("\n") + 1, .. }
 }
 
 type Answer = sketches(List<Sketch>) | refused(Unreadable)
