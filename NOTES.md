@@ -29,7 +29,7 @@
 12. A line is flipped only if I listed it or its mirror image, and I'm told of every line that was
     flipped.
 13. Saving with `-o` never destroys a file of sketches, whether or not I named it as my sketches.
-14. The words in a comment never change my answer.
+14. The words in a comment never change my answer, and a comment never joins two drawings.
 
 ## Other rules
 - The patch's border is stitched. A size counts squares, so a 5x3 patch has 6 columns and 4 rows, and

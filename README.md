@@ -58,7 +58,10 @@ one if it numbers a row or a column, or has the word `at`, with any capitals, ri
 begins with a digit, as in `cross At 2,5`. Other wordings, such as `cross @ 2,5`, may pass as names.
 
 `//` begins a comment wherever it stands, in a heading or a row too, and the comment runs to the end of
-its line. So no name has `//` in it. A line with nothing but a comment isn't a blank line.
+its line. So no name has `//` in it. A line with nothing but a comment isn't a blank line. Such a line
+may stand above a drawing, under its heading or below it, but a row can't be commented out from the
+middle of a drawing. The row below it, even a row of dots, is refused with its line's number, since the
+two parts may have been meant as two drawings.
 
 A heading needs a blank line between it and the drawing above, and a comment doesn't count as one. So
 a mistyped row, such as `XXX`, is refused with its line's number. But a mistyped first row with no `#`

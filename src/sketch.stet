@@ -43,6 +43,7 @@ pub table Problem | message: Str {
   bad_name        | "a name can't have control characters"
   bad_place       | "a place is written as in: cross at row 2, column 5"
   no_blank_line   | "a drawing has only #, dots and spaces, and a blank line goes before a heading"
+  rows_apart      | "a blank line goes between drawings, and a comment can't stand between a drawing's rows"
   no_squares      | "this sketch has no # in it"
   in_pieces       | "this sketch is in several pieces, so draw each as a sketch of its own"
 }
@@ -55,6 +56,7 @@ type Draft {
   name: Text? = none,
   corner: Square? = none,
   row_count: Size = 0,
+  last_row_line_number: Int? = none,
   squares: List<Square> = [],
 }
 
@@ -140,6 +142,11 @@ fn parse_line_number(digits: Str) -> Size? {
 }
 
 fn Draft.add_row(edit self, marks: Str, line_number: Int) {
+  // Only comments can lie between, and they may have been meant to part two drawings.
+  if @last_row_line_number is some(above) and above != line_number - 1 {
+    fail Unreadable { line_number, problem: :rows_apart }
+  }
+
   for column, mark in marks.bytes {
     match mark {
       '#' => @squares.push(Square { row: @row_count, column })
@@ -149,6 +156,7 @@ fn Draft.add_row(edit self, marks: Str, line_number: Int) {
   }
 
   @row_count += 1
+  @last_row_line_number = line_number
 }
 
 fn Draft.finish(self) -> Sketch {
