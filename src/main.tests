@@ -860,6 +860,36 @@ test "a list that's empty or isn't numbers is a bad option" with scenarios {
   )
 }
 
+test "the lists of a repeated option count as one" with scenarios {
+  stdout = """
+    rows     11100111
+    columns  00011000
+    flipped rows: 2, 3, 6, 7
+    flipped columns: 1, 4, 5, 8
+
+    6 closed shapes of 1 kind
+
+    A × 6 (1x1, 1 square)
+    #
+
+    """
+
+  expect_summary(
+    "7x7 --seed 5 --flip-rows 2 --flip-columns 1 --flip-rows 3,7 --flip-columns 4",
+    "",
+    stdout,
+  )
+}
+
+test "a later list doesn't excuse a bad one" with scenarios {
+  (list, message) = each(
+    ("9", "lists 9, but a 7x7 patch has rows 1 to 8"),
+    ("x", "must be line numbers with commas between them, such as 3,8 (see --help)"),
+  )
+
+  expect_stop("7x7 --flip-rows {list} --flip-rows 2", "", 2, "--flip-rows {message}")
+}
+
 test "a flip that would open a sketch is refused, even if its start was given" with scenarios {
   expect_stop(
     "7x7 --flip-rows 2,3{each("", " --rows ..0110..")}",
