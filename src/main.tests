@@ -1,6 +1,7 @@
 // These tests run the real main on a simulated machine.
 import server/scenarios { CommandResult, read_file, read_file_bytes, run_command, write_file }
 import ./helpers { Motif, long_name }
+import ./pattern { Direction }
 
 fn with_tool(scene: fn()) { scenarios.run(main, autostart: false, scene) }
 
@@ -888,6 +889,56 @@ test "a later list doesn't excuse a bad one" with scenarios {
   )
 
   expect_stop("7x7 --flip-rows {list} --flip-rows 2", "", 2, "--flip-rows {message}")
+}
+
+// A line of a 21x21 patch, whose mirror image has the number that makes it up to 23.
+type Listed = Int where 1 <= it <= 22
+
+data FlipOption { direction: Direction, numbers: List<Listed> } where numbers.size > 0
+
+fn FlipOption.words(self) -> Text {
+  "--flip-{@direction.name}s {@numbers.map(number => "{number}").join(",")}"
+}
+
+fn starts_in(summary: Str, direction: Direction) -> Text {
+  summary.lines()[Int(direction)].words().list()[1]
+}
+
+test "however the lists are given, just the listed lines and their mirror images flip" (
+  options: List<FlipOption>,
+) with scenarios {
+  with_tool(() => {
+    plain = "21x21 --seed 5 -o guide.svg"
+    before = run_command(plain).stdout
+    after = run_command("{options.map(option => option.words()).join(" ")} {plain}").stdout
+    for direction in Direction.all {
+      listed =
+        options.filter(option => option.direction == direction).flat_map(option => option.numbers)
+      (was, now) = (starts_in(before, direction), starts_in(after, direction))
+      for number in 1..=22 {
+        is_flipped = was[number - 1] != now[number - 1]
+        expect is_flipped == (listed.has(number) or listed.has(23 - number))
+      }
+    }
+  })
+}
+
+test "a bad list is refused wherever it comes" with scenarios {
+  option = each("--flip-rows", "--flip-columns")
+  var lists: List<Text> = ["1", "2,3", "4"]
+  lists[each(0..3)] = each("", "x", "2,", "0", "2,9")
+  with_tool(() => {
+    refusal = run_command("7x7 {lists.map(list => "{option}={list}").join(" ")}")
+    expect refusal.exit_code == 2 and refusal.stdout == "" and refusal.stderr.contains(option)
+  })
+}
+
+test "of any other option, the last value counts" with scenarios {
+  with_tool(() => {
+    earlier = each("--rows 1", "--rows x", "--columns 0", "--seed 1", "--seed x", "--tries x")
+    last = "--rows 0.. --columns 1.. --seed 2 --tries 9"
+    expect run_command("9x9 {earlier} {last}") == run_command("9x9 {last}")
+  })
 }
 
 test "a flip that would open a sketch is refused, even if its start was given" with scenarios {
