@@ -1,10 +1,6 @@
 # Notes
 
 ## Open questions about the spec
-- What should happen to a flip that would open a sketch? The ticket on `--flip-rows` and
-  `--flip-columns` says to flip every listed line and its mirror image, but if a sketch's outline runs
-  along either of them, that breaks rule 2. For now the rule wins, and the run is refused. The other
-  choices are to leave that line alone with a warning, or to let a flip lose a sketch.
 - Should `-o` look at more than a file's first four bytes? A file of sketches whose very first line is a
   name that begins with `<svg` passes for a guide, which breaks rule 13 unless it's named as the
   sketches. For now it may be replaced, since the ticket says that this is how to tell a guide.
@@ -30,6 +26,7 @@
     flipped.
 13. Saving with `-o` never destroys a file of sketches, whether or not I named it as my sketches.
 14. The words in a comment never change my answer, and a comment never joins two drawings.
+15. If I get a guide, every line that I listed is flipped.
 
 ## Other rules
 - The patch's border is stitched. A size counts squares, so a 5x3 patch has 6 columns and 4 rows, and
@@ -81,7 +78,7 @@
 - A flip that would open a sketch is refused with exit code 1, even if the sketch has no place of its
   own and could have gone elsewhere. The refusal names the first such sketch in the file, and one line.
 - A list of lines to flip has only digits and commas, so a space or a stray comma makes it a bad option.
-  It's checked before the sketches are read. If the option is given twice, the last list counts.
+  It's checked before the sketches are read.
 - The guide breaks a long list of flipped lines at its spaces. The summary keeps it on one line.
 - A refusal leaves an earlier guide as it was.
 - The file that `-o` names is checked before the sketches are read, and again just before the guide is

@@ -114,7 +114,9 @@ guide list all that flipped:
     flipped rows: 2, 7
     flipped columns: 1, 3, 6, 8
 
-A list that's empty, or has anything but the numbers of the patch's lines, is a bad option.
+If you give either option more than once, its lists count as one. A list that's empty, or has anything
+but the numbers of the patch's lines, is a bad option, wherever it comes. Of any other option, the last
+value counts.
 
 Your sketches stay closed and in their places. So if a sketch's outline runs along a listed line or its
 mirror image, you get no guide, and the exit code is 1:

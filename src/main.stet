@@ -26,8 +26,9 @@ data Options {
   tries: Size = 100_000,  // how many dead ends the search for places may meet
   nearest: Bool,          // swap a drawing that can't be stitched for the nearest shape that can
 
-  flip_rows: LineNumbers?,     // start these rows and their mirror images the other way, as in 3,8
-  flip_columns: LineNumbers?,  // the same for the columns
+  // start these rows and their mirror images the other way, as in 3,8
+  flip_rows: List<LineNumbers>,
+  flip_columns: List<LineNumbers>,  // the same for the columns
 }
 
 Options is cli.Cli {
@@ -55,8 +56,8 @@ data Stop { exit_code: u8, message: Text }
 
 fn lines_to_flip(options: Options) -> List<Line> {
   var lines = List<Line>()
-  if options.flip_rows is some(rows) { lines.append(rows.lines(options.size, :row)) }
-  if options.flip_columns is some(columns) { lines.append(columns.lines(options.size, :column)) }
+  for rows in options.flip_rows { lines.append(rows.lines(options.size, :row)) }
+  for columns in options.flip_columns { lines.append(columns.lines(options.size, :column)) }
   lines
 }
 
