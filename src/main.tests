@@ -51,6 +51,15 @@ fn expect_stop(arguments: Str, sketches: Str, exit_code: u8, message: Str) {
   })
 }
 
+test "a size that's too large is a bad option, and both limits are given" with scenarios {
+  expect_stop(
+    each("16777216x16777216", "100001x1", "4000x2501", "1x{"9".repeat(40)}"),
+    "",
+    2,
+    "SIZE must be a width and a height in squares, such as 25x17, with at most 100,000 on a side and 10,000,000 in all (see --help)",
+  )
+}
+
 test "sketches with places are refused with the line they disagree on" with scenarios {
   expect_stop(
     "9x9",
