@@ -6,8 +6,12 @@
 // The bound only keeps a patch's area within what a list can hold.
 pub type Side = Int where 1 <= it <= 1 << 24
 
+const max_side = 100_000
+const max_area = 10_000_000
+
 // The size of a patch, in squares.
 pub data Patch { width: Side, height: Side }
+  where width <= max_side and height <= max_side and width * height <= max_area
 
 pub type Direction = row | column
 

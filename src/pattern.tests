@@ -4,6 +4,19 @@ test "a size is a width and a height" {
     is none
 }
 
+type Short = Int where 1 <= it <= 4000
+
+test "a size is read just if it's within both limits" (short: Short) {
+  long = each(1, 100_000, 10_000_000 / short) + each(0, 1)
+  (width, height) = each((short, long), (long, short))
+  patch = Patch.read("{width}x{height}")
+  if long <= 100_000 and short * long <= 10_000_000 {
+    expect patch?.width == width and patch?.height == height
+  } else {
+    expect patch is none
+  }
+}
+
 test "a line alternates from its start, and stops at the border" {
   pattern = Pattern {
     patch: Patch { width: 3, height: 1 },

@@ -47,6 +47,12 @@ expect_text out '251,001 closed shapes of 1 kind'
 expect_exit 0 "$PROGRAM" 1001x1001 "$garden" --seed 1 -o guide.svg
 expect_text out 'sketch 3 (cross) is shape '
 
+# The largest patches.
+for size in 100000x100 100x100000 4000x2500; do
+  expect_exit 0 "$PROGRAM" "$size" "$garden" -o /dev/null
+  expect_text out 'sketch 3 (cross) is shape '
+done
+
 # A name of a million letters with no spaces, in a file with bare CR line ends.
 { head -c 1000000 /dev/zero | tr '\0' W; printf '\r#\r'; } > named
 expect_exit 0 "$PROGRAM" 1x1 named -o guide.svg
