@@ -86,5 +86,4 @@
 - Standard output and standard error count as devices, even when the shell is adding them to a file, if
   `-o` names them as /dev/stdout, /dev/stderr, or 1 or 2 in /dev/fd or /proc/self/fd. By any other name,
   such as a link of your own, that file is checked like any other.
-- A side can be up to 16,777,216 squares, which is only what the arithmetic holds. Memory runs out
-  first, at about 75 bytes a square.
+- A patch takes about 75 bytes of memory a square, so the largest needs about 750 MB.

@@ -14,7 +14,8 @@ enclosed region shaded and cataloged by shape.
     ./onestitch 23x23 --rows 0110 --columns 0110 > guide.svg  # choose the starts yourself
 
 The size is the width and height in squares. Rows and columns are the lines around those squares,
-numbered from 1 at the top left. Only an odd size can mirror exactly about its middle.
+numbered from 1 at the top left. Only an odd size can mirror exactly about its middle. A patch may have
+at most 100,000 squares on a side, and 10,000,000 in all. A larger size is a bad option.
 
 With `-o`, the command also prints the starts and the catalog, whose drawings you can use as sketches.
 In `--rows` and `--columns`, 1 is a stitch, 0 is a gap and a dot leaves the line free, and what you

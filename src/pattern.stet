@@ -3,15 +3,14 @@
 // Rows and columns are the lines that are stitched, and squares are the cloth between them. The
 // code counts them from 0 at the top left, and only what a person reads counts from 1.
 
-// The bound only keeps a patch's area within what a list can hold.
-pub type Side = Int where 1 <= it <= 1 << 24
-
+// These limits are the owner's. The largest patch takes about 750 MB of memory.
 const max_side = 100_000
 const max_area = 10_000_000
 
+pub type Side = Int where 1 <= it <= max_side
+
 // The size of a patch, in squares.
-pub data Patch { width: Side, height: Side }
-  where width <= max_side and height <= max_side and width * height <= max_area
+pub data Patch { width: Side, height: Side } where width * height <= max_area
 
 pub type Direction = row | column
 
@@ -33,11 +32,12 @@ pub Patch is Shown {
 }
 
 pub Patch is FromText {
-  misfit = "must be a width and a height in squares, such as 25x17"
+  misfit = "must be a width and a height in squares, such as 25x17, with at most {max_side.with_commas()} on a side and {max_area.with_commas()} in all"
 
   fn read(text: Str) -> Patch? {
-    (width, height) = text.cut('x')
-    Patch { width: try read_side(width), height: try read_side(try height) }
+    (across, down) = text.cut('x')
+    (width, height) = (try read_side(across), try read_side(try down))
+    if width * height <= max_area { Patch { width, height } } else { none }
   }
 }
 
