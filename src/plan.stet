@@ -204,6 +204,8 @@ fn explain(request: Request, fixed: [Demand], parties: Set<Party>) -> Refusal {
   }
 
   for index, sketch in request.sketches {
+    invariant every demand in so_far { was_made(request, demand) }
+
     if sketch.corner is not none or not parties.has(:sketch(index)) { continue }
     forced = deduce(so_far) catch e { return :conflict_anywhere(e) }
     corner = best_corner(request.patch, forced, taken, sketch.shape) else return :no_room(index)
