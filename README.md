@@ -126,9 +126,10 @@ mirror image, you get no guide, and the exit code is 1:
 
 ## What's proved
 
-The proofs cover the steps that swap drawings, find the pattern, flip lines and make the catalog. Reading
-your sketches and options, passing each step's answer to the next, and writing the guide, the summary
-and the messages are only tested. The proofs don't show that a run ends, or that it doesn't panic.
+The proofs cover the steps that swap drawings, find the pattern, flip lines and make the catalog, and one
+rule about saving. Reading your sketches and options, passing each step's answer to the next, and
+writing the guide, the summary and the messages are only tested. The proofs don't show that a run ends,
+or that it doesn't panic.
 
 - **Stitches.** Every row and column begins as its start says, and alternates to its end.
 - **Sketches.** A pattern that's found has every start that you gave, until you flip it. Every sketch is
@@ -197,6 +198,7 @@ place.
 - That all of each note, caption and list of flipped lines is on the page, going by the widths of DejaVu
   Sans and Liberation Sans, and square Japanese characters. A much wider font or symbol could still
   overflow.
+- That the lists of a repeated option all count, and which sizes are refused.
 - Which files `-o` refuses, with random contents, through links, and when one is saved during a run.
 - Reading sketches and options, and the text of the summary and the refusals, counts included. Every
   file of up to six lines of six kinds is compared with a plain model, and those of up to four are read

@@ -1,5 +1,8 @@
 # Reviews
 
+Of the gaps below, the owner has since settled 1 as it stands. 2, 7 and 10 are mended, and so is the comment
+between two drawings in 3. The others stay as they are.
+
 ## 2027-01-07, after `--flip-rows` and `--flip-columns`
 
 No bug found.
