@@ -1,9 +1,45 @@
-// These tests run the real main on a simulated machine.
+// Helpers that run the real main on a simulated machine. The tests that use them are in command/,
+// with a file for each subject.
 import server/scenarios { CommandResult, read_file, read_file_bytes, run_command, write_file }
 import ./helpers { Motif, long_name }
-import ./pattern { Direction }
 
-fn with_tool(scene: fn()) { scenarios.run(main, autostart: false, scene) }
+pub fn with_tool(scene: fn()) { scenarios.run(main, autostart: false, scene) }
+
+// Expects a run to stop with this message, and to leave the last guide as it was.
+pub fn expect_stop(arguments: Str, sketches: Str, exit_code: u8, message: Str) {
+  with_tool(() => {
+    write_file("in", sketches)
+    write_file("guide.svg", "<svg>old</svg>")
+    expect run_command("{arguments} in -o guide.svg")
+      == CommandResult { exit_code, stderr: "onestitch: {message}\n" }
+    expect read_file("guide.svg") == "<svg>old</svg>"
+  })
+}
+
+// Expects this summary, and the same lists and notes on the guide, whether it's saved or printed.
+pub fn expect_summary(arguments: Str, sketches: Str, stdout: Str) {
+  with_tool(() => {
+    write_file("in", sketches)
+    expect run_command("{arguments} -o guide.svg") == CommandResult { stdout }
+    printed = run_command(arguments).stdout
+    expect read_file("guide.svg") == printed
+    for line in stdout.lines() {
+      if line.contains("sketch") or line.starts_with("flipped") {
+        expect printed.contains(">{line}<")
+      }
+    }
+  })
+}
+
+pub fn expect_nearest(size: Str, sketches: Str, stdout: Str) {
+  expect_summary("{size} in --nearest", sketches, stdout)
+}
+
+// Returns the summary of a 3x3 patch that a cross fills, with these notes.
+pub fn cross_summary(notes: Str) -> Text {
+  "rows     0110\n  forced ^^^^\ncolumns  0110\n  forced ^^^^\n{notes}\n\n"
+    + "1 closed shape of 1 kind\n\nA × 1 (3x3, 5 squares)\n.#.\n###\n.#.\n"
+}
 
 test "the guide is printed, or saved" with scenarios {
   with_tool(() => {
@@ -37,17 +73,6 @@ test "bad options and files end with 2" with scenarios {
       exit_code: 2,
       stderr: "onestitch: \"nowhere/guide.svg\": no such file or folder\n",
     }
-  })
-}
-
-// Expects a run to stop with this message, and to leave the last guide as it was.
-fn expect_stop(arguments: Str, sketches: Str, exit_code: u8, message: Str) {
-  with_tool(() => {
-    write_file("in", sketches)
-    write_file("guide.svg", "<svg>old</svg>")
-    expect run_command("{arguments} in -o guide.svg")
-      == CommandResult { exit_code, stderr: "onestitch: {message}\n" }
-    expect read_file("guide.svg") == "<svg>old</svg>"
   })
 }
 
@@ -202,12 +227,6 @@ test "a comment isn't the blank line between drawings, even with --nearest" with
     2,
     "in:7: a blank line goes between drawings, and a comment can't stand between a drawing's rows",
   )
-}
-
-// Returns the summary of a 3x3 patch that a cross fills, with these notes.
-fn cross_summary(notes: Str) -> Text {
-  "rows     0110\n  forced ^^^^\ncolumns  0110\n  forced ^^^^\n{notes}\n\n"
-    + "1 closed shape of 1 kind\n\nA × 1 (3x3, 5 squares)\n.#.\n###\n.#.\n"
 }
 
 test "a file whose lines end in a bare CR keeps its sketches" with scenarios {
@@ -391,25 +410,6 @@ test "a tall shape from a narrow patch's summary can be sketched on that patch" 
     write_file("in", listed.split_text("\n\n").list()[2])
     expect run_command("3x5 in -o guide.svg").stderr == ""
   })
-}
-
-// Expects this summary, and the same lists and notes on the guide, whether it's saved or printed.
-fn expect_summary(arguments: Str, sketches: Str, stdout: Str) {
-  with_tool(() => {
-    write_file("in", sketches)
-    expect run_command("{arguments} -o guide.svg") == CommandResult { stdout }
-    printed = run_command(arguments).stdout
-    expect read_file("guide.svg") == printed
-    for line in stdout.lines() {
-      if line.contains("sketch") or line.starts_with("flipped") {
-        expect printed.contains(">{line}<")
-      }
-    }
-  })
-}
-
-fn expect_nearest(size: Str, sketches: Str, stdout: Str) {
-  expect_summary("{size} in --nearest", sketches, stdout)
 }
 
 test "a block becomes a flower" with scenarios {
@@ -703,153 +703,6 @@ test "a place that's commented out doesn't count, and a row may have a comment" 
   expect_summary("7x7 in", each(plain, sketches), stdout)
 }
 
-test "a row flips with its mirror image" with scenarios {
-  stdout = """
-    rows     11000011
-    columns  10000001
-    flipped rows: 2, 7
-
-    3 closed shapes of 1 kind
-
-    A × 3 (1x1, 1 square)
-    #
-
-    """
-
-  expect_summary("7x7 --seed 5 --flip-rows 2", "", stdout)
-}
-
-test "lines flip around a sketch, and the forced marks stay" with scenarios {
-  stdout = """
-    rows     11011011
-      forced   ^^^^
-    columns  01011010
-      forced   ^^^^
-    flipped rows: 2, 7
-    flipped columns: 1, 2, 7, 8
-    sketch 1 (cross) is shape A, at row 3, column 3
-
-    1 closed shape of 1 kind
-
-    A × 1 (3x3, 5 squares)
-    .#.
-    ###
-    .#.
-
-    """
-
-  expect_summary("7x7 in --flip-rows 2 --flip-columns 8,2", "cross\n.#.\n###\n.#.\n", stdout)
-}
-
-test "an even side flips about its own mirror, and its last line flips alone" with scenarios {
-  stdout = """
-    rows     00000
-    columns  0100101
-    flipped rows: 1, 4
-    flipped columns: 7
-
-    No closed shapes
-
-    """
-
-  expect_summary("6x4 --seed 2 --flip-rows 1 --flip-columns 7", "", stdout)
-}
-
-test "given lines flip, and only once however they're listed" with scenarios {
-  stdout = """
-    rows     011001
-      forced ^^^^^^
-    columns  11001000
-      forced ^^^^^^^^
-    flipped columns: 1, 3, 6, 8
-
-    3 closed shapes of 1 kind
-
-    A × 3 (1x1, 1 square)
-    #
-
-    """
-
-  expect_summary("7x5 --rows 0110 --columns 011 --flip-columns 6,3,3,1", "", stdout)
-}
-
-test "a note has the letter of the flipped pattern" with scenarios {
-  stdout = """
-    rows     101101
-      forced   ^^
-    columns  101101
-      forced   ^^
-    flipped rows: 2, 5
-    flipped columns: 2, 5
-    sketch 1 (dot) is shape B, at row 3, column 3
-
-    2 closed shapes of 2 kinds
-
-    A × 1 (5x5, 12 squares)
-    ..#..
-    .###.
-    ##.##
-    .###.
-    ..#..
-
-    B × 1 (1x1, 1 square)
-    #
-
-    """
-
-  expect_summary("5x5 in --flip-rows 5 --flip-columns 2", "dot\n#\n", stdout)
-}
-
-test "lines flip around a changed sketch" with scenarios {
-  stdout = """
-    rows     000010010000
-      forced    ^^^^^^
-    columns  011010010110
-      forced    ^^^^^^
-    flipped rows: 2, 11
-    flipped columns: 3, 10
-    changed sketch 1 (block) is shape A, at row 4, column 4
-
-    changed sketch 1 (block): 4 added, 0 taken away
-    ..+..
-    .###.
-    +###+
-    .###.
-    ..+..
-
-    12 closed shapes of 2 kinds
-
-    A × 1 (5x5, 12 squares)
-    ..#..
-    .###.
-    ##.##
-    .###.
-    ..#..
-
-    B × 11 (1x1, 1 square)
-    #
-
-    """
-
-  expect_summary(
-    "11x11 in --nearest --flip-rows 11 --flip-columns 3",
-    "block at row 5, column 5\n###\n###\n###\n",
-    stdout,
-  )
-}
-
-test "the chart is the one that copying out the flipped starts would give" with scenarios {
-  with_tool(() => {
-    flipped = run_command("7x5 --rows 0110 --columns 011 --flip-rows 1 --flip-columns 6,1").stdout
-    copied = run_command("7x5 --rows 111000 --columns 11001000").stdout
-    charts = [flipped, copied].map(svg => {
-      svg.lines().filter(line => line.contains("class='thread'") or line.contains("class='region'"))
-    })
-
-    expect charts[0].size > 14 and charts[0] == charts[1]
-  })
-}
-
 test "a number that's no line of the patch is a bad option, whatever the sketches" with scenarios {
   (arguments, message) = each(
     ("--flip-rows 2,5", "--flip-rows lists 5, but a 5x3 patch has rows 1 to 4"),
@@ -870,27 +723,6 @@ test "a list that's empty or isn't numbers is a bad option" with scenarios {
   )
 }
 
-test "the lists of a repeated option count as one" with scenarios {
-  stdout = """
-    rows     11100111
-    columns  00011000
-    flipped rows: 2, 3, 6, 7
-    flipped columns: 1, 4, 5, 8
-
-    6 closed shapes of 1 kind
-
-    A × 6 (1x1, 1 square)
-    #
-
-    """
-
-  expect_summary(
-    "7x7 --seed 5 --flip-rows 2 --flip-columns 1 --flip-rows 3,7 --flip-columns 4",
-    "",
-    stdout,
-  )
-}
-
 test "a later list doesn't excuse a bad one" with scenarios {
   (list, message) = each(
     ("9", "lists 9, but a 7x7 patch has rows 1 to 8"),
@@ -898,38 +730,6 @@ test "a later list doesn't excuse a bad one" with scenarios {
   )
 
   expect_stop("7x7 --flip-rows {list} --flip-rows 2", "", 2, "--flip-rows {message}")
-}
-
-// A line of a 21x21 patch, whose mirror image has the number that makes it up to 23.
-type Listed = Int where 1 <= it <= 22
-
-data FlipOption { direction: Direction, numbers: List<Listed> } where numbers.size > 0
-
-fn FlipOption.words(self) -> Text {
-  "--flip-{@direction.name}s {@numbers.map(number => "{number}").join(",")}"
-}
-
-fn starts_in(summary: Str, direction: Direction) -> Text {
-  summary.lines()[Int(direction)].words().list()[1]
-}
-
-test "however the lists are given, just the listed lines and their mirror images flip" (
-  options: List<FlipOption>,
-) with scenarios {
-  with_tool(() => {
-    plain = "21x21 --seed 5 -o guide.svg"
-    before = run_command(plain).stdout
-    after = run_command("{options.map(option => option.words()).join(" ")} {plain}").stdout
-    for direction in Direction.all {
-      listed =
-        options.filter(option => option.direction == direction).flat_map(option => option.numbers)
-      (was, now) = (starts_in(before, direction), starts_in(after, direction))
-      for number in 1..=22 {
-        is_flipped = was[number - 1] != now[number - 1]
-        expect is_flipped == (listed.has(number) or listed.has(23 - number))
-      }
-    }
-  })
 }
 
 test "a bad list is refused wherever it comes" with scenarios {
@@ -948,31 +748,4 @@ test "of any other option, the last value counts" with scenarios {
     last = "--rows 0.. --columns 1.. --seed 2 --tries 9"
     expect run_command("9x9 {earlier} {last}") == run_command("9x9 {last}")
   })
-}
-
-test "a flip that would open a sketch is refused, even if its start was given" with scenarios {
-  expect_stop(
-    "7x7 --flip-rows 2,3{each("", " --rows ..0110..")}",
-    "cross\n{Motif.cross.drawing}",
-    1,
-    "--flip-rows can't flip row 3: sketch 1 (cross) at row 3, column 3 has stitches on it, and would no longer be closed",
-  )
-}
-
-test "a flip whose mirror image would open a sketch is refused with both lines" with scenarios {
-  expect_stop(
-    "7x7 --flip-columns 8",
-    "at row 3, column 1\n#",
-    1,
-    "--flip-columns can't flip column 8: sketch 1 at row 3, column 1 has stitches on its mirror image, column 1, and would no longer be closed",
-  )
-}
-
-test "a flip that would open a changed sketch is refused, beyond the drawing too" with scenarios {
-  expect_stop(
-    "11x11 --nearest --flip-rows 4",
-    "block at row 5, column 5\n###\n###\n###\n",
-    1,
-    "--flip-rows can't flip row 4: changed sketch 1 (block) at row 4, column 4 has stitches on it, and would no longer be closed",
-  )
 }
