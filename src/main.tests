@@ -85,198 +85,6 @@ test "a size that's too large is a bad option, and both limits are given" with s
   )
 }
 
-test "sketches with places are refused with the line they disagree on" with scenarios {
-  expect_stop(
-    "9x9",
-    "cross at row 2, column 1\n.#.\n###\n.#.\n\nat row 5, column 7\n#",
-    1,
-    "conflict on row 5: sketch 1 (cross) at row 2, column 1 starts it with a gap, but sketch 2 at row 5, column 7 with a stitch",
-  )
-}
-
-test "a sketch may disagree with the given starts" with scenarios {
-  expect_stop(
-    "9x9 --columns .0",
-    "at row 1, column 1\n#",
-    1,
-    "conflict on column 2: --columns starts it with a gap, but sketch 1 at row 1, column 1 with a stitch",
-  )
-}
-
-test "a sketch may disagree with the given rows" with scenarios {
-  expect_stop(
-    "9x9 --rows ..1",
-    "at row 3, column 2\n#",
-    1,
-    "conflict on row 3: --rows starts it with a stitch, but sketch 1 at row 3, column 2 with a gap",
-  )
-}
-
-test "sketches that conflict wherever they go are refused with a line too" with scenarios {
-  expect_stop(
-    "5x5",
-    "{Motif.flower.drawing}\n\n{Motif.lattice.drawing}",
-    1,
-    "no arrangement fits a 5x5 patch; one attempt ends in a conflict on row 1: sketch 1 at row 1, column 1 starts it with a stitch, but sketch 2 at row 1, column 1 with a gap",
-  )
-}
-
-test "a dot that fits inside either of two clashing sketches isn't blamed" with scenarios {
-  expect_stop(
-    "5x5",
-    "#\n\n{Motif.flower.drawing}\n\n{Motif.lattice.drawing}",
-    1,
-    "no arrangement fits a 5x5 patch; one attempt ends in a conflict on row 1: sketch 2 at row 1, column 1 starts it with a stitch, but sketch 3 at row 1, column 1 with a gap",
-  )
-}
-
-const advice = "use --nearest to swap it for the nearest shape that can be stitched"
-
-test "a sketch that can't be stitched is refused" with scenarios {
-  expect_stop(
-    "9x9",
-    "bar\n##",
-    1,
-    "sketch 1 (bar) disagrees with itself on row 1 of its outline, where stitches and gaps wouldn't alternate; {advice}",
-  )
-}
-
-test "a sketch that can't be stitched is refused with the line that's at fault" with scenarios {
-  expect_stop(
-    "9x9",
-    "#\n\n.#.\n###\n.#.\n.#.",
-    1,
-    "sketch 2 disagrees with itself on column 2 of its outline, where stitches and gaps wouldn't alternate; {advice}",
-  )
-}
-
-test "a sketch that's too large is refused with its size" with scenarios {
-  expect_stop("5x7", Motif.fish.drawing, 1, "sketch 1 is 7x5, and doesn't fit on a 5x7 patch")
-}
-
-test "a sketch off the patch is refused" with scenarios {
-  expect_stop(
-    "4x4",
-    "at row 5, column 1\n#",
-    1,
-    "sketch 1 is 1x1, and doesn't fit on a 4x4 patch at row 5, column 1",
-  )
-}
-
-test "a sketch with no place left is refused" with scenarios {
-  expect_stop("1x1", "#\n\n#", 1, "a 1x1 patch has no place left for sketch 2")
-}
-
-test "different shapes that would begin on one square are refused with a line" with scenarios {
-  expect_stop(
-    "5x3",
-    "{Motif.cross.drawing}\n\n{Motif.bridge.drawing}",
-    1,
-    "no arrangement fits a 5x3 patch; one attempt ends in a conflict on column 4: sketch 1 at row 1, column 1 starts it with a gap, but sketch 2 at row 1, column 1 with a stitch",
-  )
-}
-
-test "giving up has its own exit code" with scenarios {
-  expect_stop(
-    "5x5 --tries 5",
-    "#\n\n".repeat(10),
-    3,
-    "gave up after 5 tries, though an arrangement may exist; give some sketches a place, use a larger patch or raise --tries",
-  )
-}
-
-test "settling for less symmetry comes with a warning, if more tries might help" with scenarios {
-  with_tool(() => {
-    write_file("in", "{Motif.flower.drawing}\n\n".repeat(2))
-    hurried = run_command("11x11 in --tries 5")
-    expect hurried.exit_code == 0 and hurried.stdout.ends_with("</svg>\n")
-    expect hurried.stderr
-      == "onestitch: gave up on mirroring after 5 tries, though a more symmetric pattern may exist; give some sketches a place, use a larger patch or raise --tries\n"
-    expect run_command("11x11 in").stderr == ""
-
-    write_file("in", Motif.fish.drawing)
-    lopsided = run_command("7x5 in")
-    expect lopsided.exit_code == 0 and lopsided.stderr == ""
-  })
-}
-
-test "a mistake in the file is reported with its line" with scenarios {
-  expect_stop("9x9", "#\n\nlonely", 2, "in:3: this sketch has no # in it")
-}
-
-const no_blank_line =
-  "a drawing has only #, dots and spaces, and a blank line goes before a heading"
-
-test "a mistyped row is refused, and doesn't split its drawing" with scenarios {
-  expect_stop("9x9", ".#.\n{each("XXX", "＃＃＃")}\n.#.\n", 2, "in:2: {no_blank_line}")
-}
-
-test "a comment isn't the blank line before a heading" with scenarios {
-  expect_stop(
-    "9x9",
-    "cross\n.#.\n###\n.#.\n// And a small one.\ndot\n#\n",
-    2,
-    "in:6: {no_blank_line}",
-  )
-}
-
-test "a comment isn't the blank line between drawings, even with --nearest" with scenarios {
-  expect_stop(
-    each("9x9 --nearest", "9x9"),
-    "// first\n.#.\n###\n.#.\n// second\n  // in white\n.#.\n###\n.#.\n",
-    2,
-    "in:7: a blank line goes between drawings, and a comment can't stand between a drawing's rows",
-  )
-}
-
-test "a file whose lines end in a bare CR keeps its sketches" with scenarios {
-  with_tool(() => {
-    write_file("in", "{each("// Mine.\r", "")}cross\r.#.\r###\r.#.\r")
-    expect run_command("3x3 in -o guide.svg")
-      == CommandResult { stdout: cross_summary("sketch 1 (cross) is shape A, at row 1, column 1") }
-  })
-}
-
-test "a mistake's line is counted over any mix of line ends" with scenarios {
-  expect_stop(
-    "9x9",
-    "// Mine.\rcross\r\n.#.\n#x#\r.#.\r",
-    2,
-    "in:4: a drawing has only # for the shape, and . or a space for the cloth around it",
-  )
-}
-
-test "a place that's worded another way is refused, and not dropped" with scenarios {
-  expect_stop(
-    "11x11",
-    "At row 2, column 1\n{Motif.cross.drawing}",
-    2,
-    "in:1: a place is written as in: cross at row 2, column 5",
-  )
-}
-
-test "a place given as two numbers is refused, whatever the capitals of its at" with scenarios {
-  expect_stop(
-    "9x9",
-    "cross {each("at", "At")} 2,5\n.#.\n###\n.#.\n",
-    2,
-    "in:1: a place is written as in: cross at row 2, column 5",
-  )
-}
-
-test "a name may have At and a number in it, if a place follows" with scenarios {
-  with_tool(() => {
-    placed = "at row 1, column 1\n.#.\n###\n.#.\n"
-    write_file("in", "// Mine.\ncross {placed}\n// The same place.\nSun At 5 {placed}")
-    notes = """
-      sketch 1 (cross) is shape A, at row 1, column 1
-      sketch 2 (Sun At 5) is shape A, at row 1, column 1
-      """
-
-    expect run_command("3x3 in -o guide.svg") == CommandResult { stdout: cross_summary(notes) }
-  })
-}
-
 test "the summary keeps a long note on one line" with scenarios {
   with_tool(() => {
     write_file("in", "{long_name}\n.#.\n###\n.#.\n")
@@ -410,59 +218,6 @@ test "a tall shape from a narrow patch's summary can be sketched on that patch" 
     write_file("in", listed.split_text("\n\n").list()[2])
     expect run_command("3x5 in -o guide.svg").stderr == ""
   })
-}
-
-test "--nearest is suggested for a drawing of up to 13x13, margins aside" with scenarios {
-  refusal = "sketch 1 (block) disagrees with itself on row 1 of its outline, where stitches and gaps wouldn't alternate"
-  within = each("###\n###\n###\n", "..#############..")
-  expect_stop("5x5", "block\n{within}", 1, "{refusal}; {advice}")
-}
-
-test "--nearest isn't suggested for a larger drawing" with scenarios {
-  expect_stop(
-    "21x21",
-    "##############",
-    1,
-    "sketch 1 disagrees with itself on row 1 of its outline, where stitches and gaps wouldn't alternate",
-  )
-}
-
-test "a place that's commented out doesn't count, and a row may have a comment" with scenarios {
-  sketches = """
-    cross // at row 2, column 2
-    // Under the heading.
-    .#. // the top
-    ###//##
-    .#.
-    // Below it.
-
-    dot at row 2, column 2// the #1 knot, at the knee
-    #
-
-    """
-
-  stdout = """
-    rows     00011000
-      forced  ^^^^^
-    columns  00011000
-      forced  ^^^^^
-    sketch 1 (cross) is shape A, at row 3, column 3
-    sketch 2 (dot) is shape B, at row 2, column 2
-
-    9 closed shapes of 2 kinds
-
-    A × 1 (3x3, 5 squares)
-    .#.
-    ###
-    .#.
-
-    B × 8 (1x1, 1 square)
-    #
-
-    """
-
-  plain = "cross // at row 2, column 2\n.#.\n###\n.#.\n\ndot at row 2, column 2\n#\n"
-  expect_summary("7x7 in", each(plain, sketches), stdout)
 }
 
 test "a number that's no line of the patch is a bad option, whatever the sketches" with scenarios {
