@@ -222,6 +222,15 @@ test "a flip whose mirror image would open a sketch is refused with both lines" 
   )
 }
 
+test "a row is refused too, if its mirror image would open a sketch" with scenarios {
+  expect_stop(
+    "7x7 --flip-rows 7",
+    "dot at row 1, column 3\n#\n",
+    1,
+    "--flip-rows can't flip row 7: sketch 1 (dot) at row 1, column 3 has stitches on its mirror image, row 2, and would no longer be closed",
+  )
+}
+
 test "a flip that would open a changed sketch is refused, beyond the drawing too" with scenarios {
   expect_stop(
     "11x11 --nearest --flip-rows 4",

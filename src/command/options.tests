@@ -1,4 +1,4 @@
-// Bad options, repeated ones, and the seed.
+// Bad options, repeated ones, given starts and the seed.
 import server/scenarios { CommandResult, run_command }
 import /src/main { expect_stop, with_tool }
 
@@ -66,6 +66,14 @@ test "of any other option, the last value counts" with scenarios {
     earlier = each("--rows 1", "--rows x", "--columns 0", "--seed 1", "--seed x", "--tries x")
     last = "--rows 0.. --columns 1.. --seed 2 --tries 9"
     expect run_command("9x9 {earlier} {last}") == run_command("9x9 {last}")
+  })
+}
+
+test "starts beyond the last line are ignored" with scenarios {
+  with_tool(() => {
+    option = each("--rows", "--columns")
+    expect run_command("5x5 {option} 0101011111")
+      == CommandResult { stdout: run_command("5x5 {option} 010101").stdout }
   })
 }
 

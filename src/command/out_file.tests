@@ -69,6 +69,15 @@ test "a file is replaced just if it's empty or begins as a guide does" (rest: Li
   expect_kept_unless_a_guide(concat([start, rest]))
 }
 
+test "sketches that begin with <svg pass for a guide, unless they're named as the sketches"
+    with scenarios {
+  with_tool(() => {
+    write_file("in", "<svg\n#\n")
+    expect run_command("3x3 in -o in").exit_code == 2 and read_file("in") == "<svg\n#\n"
+    expect run_command("3x3 -o in").exit_code == 0 and read_file("in") == run_command("3x3").stdout
+  })
+}
+
 test "a file that can't be replaced is refused before the sketches are read" with scenarios {
   with_tool(() => {
     write_file("shapes.txt", "#")

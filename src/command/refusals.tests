@@ -42,6 +42,15 @@ test "a sketch that's too large is refused with its size" with scenarios {
   expect_stop("5x7", Motif.fish.drawing, 1, "sketch 1 is 7x5, and doesn't fit on a 5x7 patch")
 }
 
+test "a sketch isn't turned to make it fit" with scenarios {
+  expect_stop(
+    "21x3",
+    "tower\n{Motif.tower.drawing}\n",
+    1,
+    "sketch 1 (tower) is 3x5, and doesn't fit on a 21x3 patch",
+  )
+}
+
 test "a sketch off the patch is refused" with scenarios {
   expect_stop(
     "4x4",
@@ -57,6 +66,15 @@ test "sketches with places are refused with the line they disagree on" with scen
     "cross at row 2, column 1\n.#.\n###\n.#.\n\nat row 5, column 7\n#",
     1,
     "conflict on row 5: sketch 1 (cross) at row 2, column 1 starts it with a gap, but sketch 2 at row 5, column 7 with a stitch",
+  )
+}
+
+test "sketches that are far apart may still disagree on a line that they share" with scenarios {
+  expect_stop(
+    "9x9",
+    "left at row 1, column 1\n#\n\nright at row 2, column 6\n#\n",
+    1,
+    "conflict on row 2: sketch 1 (left) at row 1, column 1 starts it with a stitch, but sketch 2 (right) at row 2, column 6 with a gap",
   )
 }
 
@@ -110,11 +128,12 @@ test "a sketch with no place left is refused" with scenarios {
 }
 
 test "giving up has its own exit code" with scenarios {
+  tries = each(3, 5)
   expect_stop(
-    "5x5 --tries 5",
+    "5x5 --tries {tries}",
     "#\n\n".repeat(10),
     3,
-    "gave up after 5 tries, though an arrangement may exist; give some sketches a place, use a larger patch or raise --tries",
+    "gave up after {tries} tries, though an arrangement may exist; give some sketches a place, use a larger patch or raise --tries",
   )
 }
 

@@ -6,8 +6,24 @@ import /src/main { cross_summary, expect_stop, expect_summary, with_tool }
 const no_blank_line =
   "a drawing has only #, dots and spaces, and a blank line goes before a heading"
 
+test "a file with no sketches is the same as no file" with scenarios {
+  with_tool(() => {
+    write_file("in", each("", "\n", "// Nothing yet.\n"))
+    expect run_command("9x9 in") == CommandResult { stdout: run_command("9x9").stdout }
+  })
+}
+
 test "a mistake in the file is reported with its line" with scenarios {
   expect_stop("9x9", "#\n\nlonely", 2, "in:3: this sketch has no # in it")
+}
+
+test "a sketch in several pieces is refused with its first line" with scenarios {
+  expect_stop(
+    "9x9",
+    "#\n\npair\n#.\n.#\n",
+    2,
+    "in:3: this sketch is in several pieces, so draw each as a sketch of its own",
+  )
 }
 
 test "a mistyped row is refused, and doesn't split its drawing" with scenarios {

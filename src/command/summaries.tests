@@ -3,7 +3,7 @@ import server/scenarios { CommandResult, read_file, run_command, write_file }
 import /src/catalog { catalog }
 import /src/guide
 import /src/helpers { Motif, long_name }
-import /src/main { cross_summary, with_tool }
+import /src/main { cross_summary, expect_summary, with_tool }
 import /src/pattern { Patch }
 import /src/plan { Request }
 import /src/sketch
@@ -33,6 +33,74 @@ test "a saved guide comes with a summary" with scenarios {
     expect run_command("1x1 --rows 0 --columns 0 -o guide.svg").stdout
       .ends_with("\nNo closed shapes\n")
   })
+}
+
+test "given starts are all forced, and the largest shape is listed first" with scenarios {
+  stdout = """
+    rows     1001000011
+      forced ^^^^^^^^^^
+    columns  0011110011
+      forced ^^^^^^^^^^
+
+    7 closed shapes of 2 kinds
+
+    A × 2 (5x3, 9 squares)
+    .#.#.
+    #####
+    .#.#.
+
+    B × 5 (1x1, 1 square)
+    #
+
+    """
+
+  expect_summary("9x9 --rows 1001000011 --columns 0011110011", "", stdout)
+}
+
+test "a line that's given as a dot isn't forced, and starts as its mirror image does"
+    with scenarios {
+  stdout = """
+    rows     01101
+      forced ^^  ^
+    columns  0111100
+      forced ^^^   ^
+
+    1 closed shape of 1 kind
+
+    A × 1 (5x3, 9 squares)
+    .#.#.
+    #####
+    .#.#.
+
+    """
+
+  expect_summary("6x4 --rows 01..1 --columns 011...0", "", stdout)
+}
+
+test "a sketch that lies inside another has an entry of its own" with scenarios {
+  stdout = """
+    rows     101101
+      forced ^^^^^^
+    columns  101101
+      forced ^^^^^^
+    sketch 1 (flower) is shape A, at row 1, column 1
+    sketch 2 (eye) is shape B, at row 3, column 3
+
+    2 closed shapes of 2 kinds
+
+    A × 1 (5x5, 12 squares)
+    ..#..
+    .###.
+    ##.##
+    .###.
+    ..#..
+
+    B × 1 (1x1, 1 square)
+    #
+
+    """
+
+  expect_summary("5x5 in", "flower\n{Motif.flower.drawing}\n\neye\n#\n", stdout)
 }
 
 test "the guide and the summary are of one plan, with all of its sketches and its catalog"
