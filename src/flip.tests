@@ -1,39 +1,30 @@
 import ./catalog { catalog }
-import ./helpers { Motif, pattern_of }
+import ./helpers { Motif, pattern_of, request_for }
 import ./plan { Request }
-import ./repeat { Repeat }
 import ./shape { Square }
-import ./sketch
 
 fn row(index: Int) -> Line { Line { direction: :row, index } }
 fn column(index: Int) -> Line { Line { direction: :column, index } }
-
-// `rows` is as on the command line.
-fn request(width: Int, height: Int, sketches: Str, rows: Str = ".") -> Request {
-  patch = Patch { width, height }
-  given = (Repeat.read(rows) else panic("that's a repeat")).demands(patch, :row)
-  Request { patch, sketches: sketch.parse(sketches), given, seed: 0, tries: 1000 }
-}
 
 fn flip_found(request: Request, listed: [Line]) -> Plan {
   flip(request.sketches, plan.plan(request), listed)
 }
 
 test "a line flips once with its mirror image, and the last line of an even side flips alone" {
-  made = Plan { ..plan.plan(request(4, 5, "")), pattern: pattern_of("100001", "01101") }
+  made = Plan { ..plan.plan(request_for(4, 5, seed: 0)), pattern: pattern_of("100001", "01101") }
   after = flip([], made, [column(4), row(4), row(1), column(0), row(4)])
   expect after.pattern == pattern_of("110011", "11110")
   expect after.flipped == [row(1), row(4), column(0), column(3), column(4)]
 }
 
 test "a flip that would open a sketch is refused, even if only the mirror image would" {
-  asked = request(7, 7, "#\n\nat row 1, column 2\n#")
+  asked = request_for(7, 7, "#\n\nat row 1, column 2\n#", seed: 0)
   expect flip_found(asked, [each(row(0), row(7))]) fails WouldOpen { index: 1, line: row(0) }
   expect flip_found(asked, [column(4)]) fails WouldOpen { index: 0, .. }
 }
 
 test "a given line flips, unless a sketch needs it too" {
-  asked = request(5, 5, "at row 3, column 3\n#", rows: "1")
+  asked = request_for(5, 5, "at row 3, column 3\n#", rows: "1", seed: 0)
   expect flip_found(asked, [row(0)]).pattern.rows == pattern_of("011110", "00").rows
   expect flip_found(asked, [row(2)]) fails WouldOpen { index: 0, line: row(2) }
 }
@@ -97,7 +88,8 @@ fn lines_of(patch: Patch) -> List<Line> {
 
 test "every pair of lines flips as in a plain model, or is refused for opening a sketch" {
   sketches = "{each(Motif.all).drawing}\n\n{each("", "at row 1, column 1\n#")}"
-  asked = request(each(11, 12), each(11, 12), sketches, rows: each(".", "1..........."))
+  asked =
+    request_for(each(11, 12), each(11, 12), sketches, rows: each(".", "1..........."), seed: 0)
   made = plan.plan(asked)
   lines = lines_of(asked.patch)
   for at, first in lines {
@@ -113,7 +105,7 @@ test "any list of lines flips as in a plain model" (
   seed: Int,
   picks: List<u8>,
 ) {
-  asked = Request { ..request(width, height, each("", "#")), seed }
+  asked = request_for(width, height, each("", "#"), seed: seed)
   lines = lines_of(asked.patch)
   expect_model_flip(asked, plan.plan(asked), picks.map(pick => lines[Int(pick) % lines.size]))
 }

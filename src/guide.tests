@@ -1,10 +1,8 @@
 // These read the picture back, and compare it with what it should show.
 import ./catalog { catalog }
 import ./flip { flip }
-import ./forced { Demand }
-import ./helpers { Motif, long_name }
+import ./helpers { Motif, long_name, request_for }
 import ./nearest
-import ./pattern { Patch }
 import ./plan { Request }
 import ./shape { Shape }
 import ./sketch
@@ -41,7 +39,7 @@ test "the chart has every start, stitch and region, and no others" (
   height: SmallSide,
   seed: Int,
 ) {
-  made = plan.plan(Request { patch: Patch { width, height }, sketches: [], seed, tries: 0 })
+  made = plan.plan(request_for(width, height, seed: seed, tries: 0))
   entries = catalog(made.pattern)
   svg = draw([], made, entries)
 
@@ -70,9 +68,9 @@ test "the chart has every start, stitch and region, and no others" (
 }
 
 test "a sketch is marked and listed, with its name escaped" {
-  sketches = sketch.parse("<b> & co at row 2, column 3\n{Motif.dot.drawing}")
-  made = plan.plan(Request { patch: Patch { width: 3, height: 3 }, sketches, tries: 0 })
-  svg = draw(sketches, made, catalog(made.pattern))
+  asked = request_for(3, 3, "<b> & co at row 2, column 3\n{Motif.dot.drawing}", tries: 0)
+  made = plan.plan(asked)
+  svg = draw(asked.sketches, made, catalog(made.pattern))
   expect svg.contains(`class="sketched" d="M2 1h1M2 2h1M2 1v1M3 1v1"`)
   expect svg.contains("sketch 1 (&lt;b&gt; &amp; co) is shape ")
   expect values(svg, "<g class='").filter(name => name != "letters").join(" ")
@@ -127,21 +125,16 @@ fn Element.placement(self) -> List<F64> {
 // A guide that has been read back, with what it was drawn from.
 data Sample { sketches: List<Sketch>, made: Plan, entries: List<Entry>, page: Element }
 
-fn sample(
-  width: Int,
-  height: Int,
-  seed: Int,
-  sketches: Str = "",
-  given: [Demand] = [],
-  flips: [Line] = [],
-) -> Sample {
-  patch = Patch { width, height }
-  stitchable = nearest.swap_unstitchable(patch, sketch.parse(sketches))
-  request = Request { patch, sketches: stitchable, given, seed, tries: 1000 }
-  made = flip(request.sketches, plan.plan(request), flips)
+// Takes the steps that the command does with --nearest.
+fn Sample.of(asked: Request, flips: [Line] = []) -> Sample {
+  sketches = nearest.swap_unstitchable(asked.patch, asked.sketches)
+  made = flip(sketches, plan.plan(Request { ..asked, sketches }), flips)
   entries = catalog(made.pattern)
-  page = read_svg(draw(request.sketches, made, entries))
-  Sample { sketches: request.sketches, made, entries, page }
+  Sample { sketches, made, entries, page: read_svg(draw(sketches, made, entries)) }
+}
+
+fn sample(width: Int, height: Int, seed: Int, sketches: Str = "", flips: [Line] = []) -> Sample {
+  Sample.of(request_for(width, height, sketches, seed: seed), flips)
 }
 
 fn Sample.chart(self) -> Element { @page.named("g")[0] }
@@ -154,8 +147,8 @@ test "each line has its number and its start mark beside it, in red if it's forc
   seed: Int,
 ) {
   given = [Line { direction: :row, index: 1 }, Line { direction: :column, index: 0 }]
-  demands = given.map(line => Demand { line, start: :gap, source: :given })
-  drawn = sample(width, height, seed, given: demands)
+  (rows, columns) = (".0".pad_end(height + 1, '.'), "0".pad_end(width + 1, '.'))
+  drawn = Sample.of(request_for(width, height, "", rows, columns, seed))
   var labeled = List<Line>()
   for label in drawn.chart().of_class("free") + drawn.chart().of_class("forced") {
     [number, mark] = label.children else panic("a label is a number and a mark")

@@ -1,8 +1,29 @@
 // What several modules' tests share.
 import random
 import ./fill
-import ./pattern { Patch, Pattern, Start }
+import ./pattern { Direction, Patch, Pattern, Start }
+import ./plan { Request }
+import ./repeat { Repeat }
 import ./shape { Shape, Square }
+import ./sketch
+
+// `sketches` is as in a file, and `rows` and `columns` are as on the command line.
+pub fn request_for(
+  width: Int,
+  height: Int,
+  sketches: Str = "",
+  rows: Str = ".",
+  columns: Str = ".",
+  seed: Int? = none,
+  tries: Int = 1000,
+) -> Request {
+  patch = Patch { width, height }
+  given = [(Direction.row, rows), (Direction.column, columns)].flat_map(((direction, digits)) => {
+    (Repeat.read(digits) else panic("that's a repeat")).demands(patch, direction)
+  })
+
+  Request { patch, sketches: sketch.parse(sketches), given, seed, tries }
+}
 
 // Builds a pattern from its starts, where 1 is a stitch.
 pub fn pattern_of(rows: Str, columns: Str) -> Pattern {

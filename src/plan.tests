@@ -1,11 +1,5 @@
 import ./catalog { catalog }
-import ./helpers { Motif, pattern_of }
-import ./repeat { Repeat }
-import ./sketch
-
-fn request(width: Int, height: Int, text: Str) -> Request {
-  Request { patch: Patch { width, height }, sketches: sketch.parse(text), tries: 1_000_000 }
-}
+import ./helpers { Motif, pattern_of, request_for }
 
 fn digits(starts: [Start]) -> Text { starts.map(start => start.digit).join("") }
 
@@ -15,37 +9,44 @@ fn mirrors(starts: [Start]) -> Bool {
 }
 
 test "a lone cross echoes into linked crosses" {
-  pattern = plan(request(11, 11, Motif.cross.drawing)).pattern
+  pattern = plan(request_for(11, 11, Motif.cross.drawing)).pattern
   expect (digits(pattern.rows), digits(pattern.columns)) == ("011001100110", "011001100110")
 }
 
 test "a shape that can't be stitched is refused with its own line" {
-  expect plan(request(9, 9, "#\n\n##")) fails :unstitchable(1, Line { direction: :row, index: 0 })
-  expect plan(request(9, 9, "#\n#")) fails :unstitchable(0, Line { direction: :column, index: 0 })
+  expect plan(request_for(9, 9, "#\n\n##")) fails :unstitchable(1, Line {
+    direction: :row,
+    index: 0,
+  })
+
+  expect plan(request_for(9, 9, "#\n#")) fails :unstitchable(0, Line {
+    direction: :column,
+    index: 0,
+  })
 }
 
 test "a hole may be drawn, if it's the one that the outline makes" {
-  expect plan(request(5, 5, "..#\n.###\n##.##\n.###\n..#")).pattern
+  expect plan(request_for(5, 5, "..#\n.###\n##.##\n.###\n..#")).pattern
     == pattern_of("101101", "101101")
 
   // This outline makes a hole in the shape of a cross.
   expect plan(
-    request(7, 7, "...#\n..###\n.#####\n###.###\n.#####\n..###\n...#")
+    request_for(7, 7, "...#\n..###\n.#####\n###.###\n.#####\n..###\n...#")
   ) fails :unstitchable(0, _)
 }
 
 test "a shape has to lie on the patch" {
-  expect plan(request(2, 9, Motif.cross.drawing)) fails :off_patch(0)
+  expect plan(request_for(2, 9, Motif.cross.drawing)) fails :off_patch(0)
   expect plan(
-    request(3, 3, each("at row 4, column 1\n#", "at row 1, column 4\n#"))
+    request_for(3, 3, each("at row 4, column 1\n#", "at row 1, column 4\n#"))
   ) fails :off_patch(0)
-  expect plan(request(3, 3, "at row 3, column 3\n#")).corners == [Square { row: 2, column: 2 }]
+  expect plan(request_for(3, 3, "at row 3, column 3\n#")).corners == [Square { row: 2, column: 2 }]
 }
 
 test "shapes with no place for them are refused" {
-  expect plan(request(1, 1, "#\n\n#")) fails :no_room(1)
+  expect plan(request_for(1, 1, "#\n\n#")) fails :no_room(1)
   expect plan(
-    request(5, 5, "{Motif.flower.drawing}\n\n{Motif.lattice.drawing}")
+    request_for(5, 5, "{Motif.flower.drawing}\n\n{Motif.lattice.drawing}")
   ) fails :conflict_anywhere(_)
 }
 
@@ -71,13 +72,8 @@ fn written(wishes: [Wish]) -> Text {
     .join("")
 }
 
-fn Trial.request(self) -> Request {
-  asked = request(@width, @height, written(@wishes))
-  given = [(Direction.row, @rows), (Direction.column, @columns)].flat_map(((direction, digits)) => {
-    (Repeat.read(digits) else panic("that's a repeat")).demands(asked.patch, direction)
-  })
-
-  Request { ..asked, given }
+fn Trial.plan(self, tries: Int = 1_000_000) -> Plan {
+  plan(request_for(@width, @height, written(@wishes), @rows, @columns, tries: tries))
 }
 
 // The model tries every pattern, and reads the drawings itself. It shares no code with the search.
@@ -270,7 +266,7 @@ fn Trial.expect_plan(self, made: Plan) {
 
 fn Trial.expect_model(self) {
   best = @best_symmetry()
-  made = plan(@request()) catch Refusal(refusal) {
+  made = @plan() catch Refusal(refusal) {
     expect best is none
     @expect_refusal(refusal)
     return
@@ -314,8 +310,8 @@ test "a patch takes as many copies as the model says, and no more" {
 }
 
 test "ten flowers on 21x21 mirror both ways" {
-  flowers = request(21, 21, "{Motif.flower.drawing}\n\n".repeat(10))
-  pattern = plan(Request { ..flowers, tries: 100_000 }).pattern
+  flowers = request_for(21, 21, "{Motif.flower.drawing}\n\n".repeat(10), tries: 100_000)
+  pattern = plan(flowers).pattern
   expect mirrors(pattern.rows) and mirrors(pattern.columns)
 }
 
@@ -361,7 +357,7 @@ test "with few tries, a plan is the best or says that it may not be, and a refus
   trial = random_trial(each(0..300))
   best = trial.best_symmetry()
   for tries in [0, 1, 3] {
-    made = plan(Request { ..trial.request(), tries }) catch Refusal(refusal) {
+    made = trial.plan(tries) catch Refusal(refusal) {
       if refusal is not :gave_up {
         expect best is none
         trial.expect_refusal(refusal)
@@ -393,7 +389,7 @@ fn Trial.part(self, bits: Int) -> Trial {
 
 // Some part of the trial is impossible, and giving up either side of the conflict would mend it.
 fn Trial.expect_fair_blame(self) {
-  _ = plan(@request()) catch Refusal(refusal) {
+  _ = @plan() catch Refusal(refusal) {
     :conflict_anywhere(Disagreement { first, second }) = refusal else return
     sides = [first, second].map(demand => match demand.source {
       :given => 1 << (@wishes.size + Int(demand.line.direction))
@@ -430,11 +426,8 @@ test "each sketch is a region of its own in the catalog" (
   motifs: [Motif; 4],
   seed: Int?,
 ) {
-  asked = Request {
-    ..request(width, height, motifs.map(motif => motif.drawing).join("\n\n")),
-    seed,
-  }
-
+  sketches = motifs.map(motif => motif.drawing).join("\n\n")
+  asked = request_for(width, height, sketches, seed: seed, tries: 1_000_000)
   made = plan(asked)
   var unclaimed =
     catalog(made.pattern).flat_map(entry => entry.regions.map(region => region.squares))

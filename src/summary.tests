@@ -1,10 +1,9 @@
 import ./catalog { catalog }
 import ./flip { flip }
+import ./helpers { request_for }
 import ./nearest
-import ./pattern { Patch }
 import ./plan { Request }
 import ./shape { Square }
-import ./sketch
 
 fn drawn_squares(lines: [Str]) -> List<Square> {
   var squares = List<Square>()
@@ -18,8 +17,7 @@ fn drawn_squares(lines: [Str]) -> List<Square> {
 }
 
 test "the summary has the pattern's starts, and each entry's letter, count and drawing" {
-  patch = Patch { width: 48, height: 41 }
-  made = plan.plan(Request { patch, sketches: [], seed: each(0..8), tries: 0 })
+  made = plan.plan(request_for(48, 41, seed: each(0..8), tries: 0))
   entries = catalog(made.pattern)
   parts = describe([], made, entries).split_text("\n\n").list()
   expect entries.size > 1 and parts.size == 2 + entries.size
@@ -39,11 +37,10 @@ test "the summary has the pattern's starts, and each entry's letter, count and d
 }
 
 test "each changed sketch is pictured between the notes and the catalog, in order" {
-  patch = Patch { width: 11, height: 11 }
-  drawn =
-    sketch.parse("bar at row 2, column 1\n###\n\nat row 7, column 7\n#\n\nat row 9, column 9\n##")
-  sketches = nearest.swap_unstitchable(patch, drawn)
-  made = plan.plan(Request { patch, sketches, tries: 0 })
+  drawings = "bar at row 2, column 1\n###\n\nat row 7, column 7\n#\n\nat row 9, column 9\n##"
+  asked = request_for(11, 11, drawings, tries: 0)
+  sketches = nearest.swap_unstitchable(asked.patch, asked.sketches)
+  made = plan.plan(Request { ..asked, sketches })
   parts = describe(sketches, made, catalog(made.pattern)).split_text("\n\n").list()
   expect parts[0].lines()[4..].map(note => note.split_text(" is shape ").list()[0])
     == ["changed sketch 1 (bar)", "sketch 2", "changed sketch 3"]
@@ -53,8 +50,8 @@ test "each changed sketch is pictured between the notes and the catalog, in orde
 }
 
 test "the flipped lines are listed between the starts and the notes, if there are any" {
-  sketches = sketch.parse("at row 3, column 3\n#")
-  made = plan.plan(Request { patch: Patch { width: 11, height: 5 }, sketches, tries: 0 })
+  asked = request_for(11, 5, "at row 3, column 3\n#", tries: 0)
+  (sketches, made) = (asked.sketches, plan.plan(asked))
   (row, column) = (Line { direction: :row, index: 4 }, Line { direction: :column, index: 1 })
   cases: List<(List<Line>, List<Str>)> = [
     ([], []),

@@ -2,10 +2,9 @@
 import server/scenarios { CommandResult, read_file, run_command, write_file }
 import /src/catalog { catalog }
 import /src/guide
-import /src/helpers { Motif, long_name }
+import /src/helpers { Motif, long_name, request_for }
 import /src/main { cross_summary, expect_summary, with_tool }
-import /src/pattern { Patch }
-import /src/plan { Request }
+import /src/plan
 import /src/sketch
 import /src/summary
 
@@ -108,9 +107,8 @@ test "the guide and the summary are of one plan, with all of its sketches and it
   with_tool(() => {
     drawings = "{Motif.kite.drawing}\n\n{Motif.cross.drawing}"
     write_file("in", drawings)
-    sketches = sketch.parse(drawings)
-    made =
-      plan.plan(Request { patch: Patch { width: 21, height: 17 }, sketches, seed: 4, tries: 1000 })
+    asked = request_for(21, 17, drawings, seed: 4, tries: 1000)
+    (sketches, made) = (asked.sketches, plan.plan(asked))
     entries = catalog(made.pattern)
     expect run_command("21x17 in --seed 4 --tries 1000 -o guide.svg")
       == CommandResult { stdout: summary.describe(sketches, made, entries) }
