@@ -1,8 +1,8 @@
-import ./helpers { pattern_of, random_pattern }
+import ./helpers { Motif, drawing_of, pattern_of, random_pattern }
 import ./pattern { Start }
 
 fn listed(pattern: Pattern) -> List<(Text, Int)> {
-  catalog(pattern).map(entry => (entry.shape.drawing().join("/"), entry.regions.size))
+  catalog(pattern).map(entry => (drawing_of(entry.shape), entry.regions.size))
 }
 
 test "a gap in the border leaves a square open" {
@@ -12,11 +12,12 @@ test "a gap in the border leaves a square open" {
 }
 
 test "linked crosses" {
-  expect listed(pattern_of("01100110", "01100110")) == [(".#./###/.#.", 4), ("#", 1)]
+  expect listed(pattern_of("01100110", "01100110")) == [(Motif.cross.drawing, 4), ("#", 1)]
 }
 
 test "a flower's eye is a region of its own" {
-  expect listed(pattern_of("101101", "101101")) == [("..#../.###./##.##/.###./..#..", 1), ("#", 1)]
+  expect listed(pattern_of("101101", "101101"))
+    == [("..#..\n.###.\n##.##\n.###.\n..#..", 1), ("#", 1)]
 }
 
 // The model below works from the spec's words, and shares no code with the catalog.

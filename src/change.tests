@@ -1,8 +1,7 @@
-import ./helpers { Motif }
-import ./sketch
+import ./helpers { Motif, shape_of }
 
 fn change_of(drawing: Str, shape: Str, row: Int, column: Int) -> Change {
-  Change(sketch.parse(drawing)[0].shape, sketch.parse(shape)[0].shape, Square { row, column })
+  Change(shape_of(drawing), shape_of(shape), Square { row, column })
 }
 
 test "a change marks and counts the squares that were kept, added and taken away" {

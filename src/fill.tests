@@ -1,14 +1,8 @@
-fn parse(digits: Str) -> List<Start?> {
-  digits.bytes.map(digit => match digit {
-    '1' => Start.stitch
-    '0' => Start.gap
-    else => none
-  })
-}
+import ./helpers { digits_of, starts_of }
 
 fn echoed(digits: Str) -> Text? {
-  forced = parse(digits)
-  complete(forced, try echo(forced)).map(start => start.digit).join("")
+  forced = starts_of(digits)
+  digits_of(complete(forced, try echo(forced)))
 }
 
 test "the mirror is in the middle, or just before a middle line" {

@@ -1,11 +1,10 @@
 // These read the picture back, and compare it with what it should show.
 import ./catalog { catalog }
 import ./flip { flip }
-import ./helpers { Motif, long_name, request_for }
+import ./helpers { Motif, file_of, long_name, request_for, shape_of }
 import ./nearest
 import ./plan { Request }
 import ./shape { Shape }
-import ./sketch
 
 // Returns the value that follows each `opening`.
 fn values(svg: Str, opening: Str) -> List<Str> {
@@ -298,7 +297,7 @@ test "cards match the chart when the shades and the single letters have run out"
 
 test "each sketch is edged where it's said to be, and has the letter that's said" (seed: Int) {
   motifs = [Motif.tower, :dot, :cross]
-  drawn = sample(21, 15, seed, motifs.map(motif => motif.drawing).join("\n\n"))
+  drawn = sample(21, 15, seed, file_of(motifs))
   letters = drawn.chart().of_class("letters").flat_map(group => group.children)
   notes = drawn.listing().named("text")[1..]
   expect notes.size == motifs.size
@@ -529,7 +528,7 @@ test "each changed sketch has its caption and its picture, and the others have n
 
 test "a changed sketch is edged in gold around its new shape" {
   drawn = sample(5, 5, 0, "at row 2, column 2\n###\n###\n###")
-  flower = sketch.parse(Motif.flower.drawing)[0].shape
+  flower = shape_of(Motif.flower.drawing)
   expect moves(drawn.chart().of_class("sketched")[0].get("d")).sorted() == border(flower.squares)
 }
 

@@ -25,17 +25,23 @@ pub fn request_for(
   Request { patch, sketches: sketch.parse(sketches), given, seed, tries }
 }
 
-// Builds a pattern from its starts, where 1 is a stitch.
+// Reads 1 as a stitch, 0 as a gap and a dot as a free line.
+pub fn starts_of(digits: Str) -> List<Start?> {
+  digits.bytes.map(digit => match digit {
+    '1' => Start.stitch
+    '0' => Start.gap
+    else => none
+  })
+}
+
+pub fn digits_of(starts: [Start]) -> Text { starts.map(start => start.digit).join("") }
+
 pub fn pattern_of(rows: Str, columns: Str) -> Pattern {
   Pattern {
     patch: Patch { width: columns.size - 1, height: rows.size - 1 },
-    rows: rows.bytes.map(start_of),
-    columns: columns.bytes.map(start_of),
+    rows: starts_of(rows).map(start => start else panic("a row has no start")),
+    columns: starts_of(columns).map(start => start else panic("a column has no start")),
   }
-}
-
-fn start_of(digit: u8) -> Start {
-  if digit == '1' { :stitch } else { :gap }
 }
 
 pub fn random_pattern(patch: Patch, seed: Int) -> Pattern {
@@ -43,6 +49,23 @@ pub fn random_pattern(patch: Patch, seed: Int) -> Pattern {
   rows = fill.shuffle(patch.height + 1, edit rng)
   Pattern { patch, rows, columns: fill.shuffle(patch.width + 1, edit rng) }
 }
+
+// Returns the squares that have a #. It doesn't go by the reader of sketches.
+pub fn drawn_squares(lines: [Str]) -> List<Square> {
+  var squares = List<Square>()
+  for row, line in lines {
+    for column, mark in line.bytes {
+      if mark == '#' { squares.push(Square { row, column }) }
+    }
+  }
+
+  squares
+}
+
+pub fn shape_of(drawing: Str) -> Shape { Shape(drawn_squares(drawing.lines())) }
+
+// Draws a shape as a Motif is written, with its rows on lines of their own.
+pub fn drawing_of(shape: Shape) -> Text { shape.drawing().join("\n") }
 
 pub const long_name = "the big persimmon flower that goes over the worn part of the left knee, just under the old darn, in white"
 
@@ -59,6 +82,9 @@ pub table Motif | drawing: Str {
   bell          | "..#..\n.###.\n..#..\n.###.\n##.##\n.###.\n..#.."
   kite          | "..#....\n.###.#.\n#######\n.###.#.\n..#....\n.###...\n..#...."
 }
+
+// Returns a file that has a sketch of each motif.
+pub fn file_of(motifs: [Motif]) -> Text { motifs.map(motif => motif.drawing).join("\n\n") }
 
 // Returns every shape of up to this size whose outline is one loop of stitches. It tries every way
 // to sew from the shape's first square, and knows nothing of how loops.stet finds them.

@@ -1,4 +1,4 @@
-import ./helpers { sewn_shapes }
+import ./helpers { Motif, drawing_of, sewn_shapes }
 import ./shape { Shape }
 
 fn shapes(down: Extent, across: Extent) -> List<Shape> {
@@ -13,8 +13,8 @@ fn shapes(down: Extent, across: Extent) -> List<Shape> {
 fn up_to(longest: Length) -> Extent { Extent { longest, mirrors: false } }
 
 test "the smallest loops are a square, a cross and a tower" {
-  expect shapes(up_to(6), up_to(4)).map(shape => shape.drawing().join("/")).sorted()
-    == ["#", ".#./###/.#.", ".#./###/.#./###/.#."]
+  expect shapes(up_to(6), up_to(4)).map(shape => drawing_of(shape)).sorted()
+    == [Motif.dot.drawing, Motif.cross.drawing, Motif.tower.drawing]
 }
 
 // The list is finite, so this leaves no loop untried.

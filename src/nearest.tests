@@ -1,5 +1,5 @@
 import random
-import ./helpers { Motif, sewn_shapes }
+import ./helpers { Motif, drawing_of, sewn_shapes, shape_of }
 import ./pattern { Line, Start }
 
 const roomy = Patch { width: 21, height: 21 }
@@ -7,34 +7,29 @@ const roomy = Patch { width: 21, height: 21 }
 // Returns the nearest shape's drawing, and how far down and right of the sketch it lies.
 fn nearest_to(text: Str, patch: Patch = roomy) -> (Text, Int, Int) {
   Laid { shape, offset } = nearest(patch, sketch.parse(text)[0])
-  (shape.drawing().join("/"), offset.row, offset.column)
+  (drawing_of(shape), offset.row, offset.column)
 }
 
-const cross: Text = ".#./###/.#."
-const tower: Text = ".#./###/.#./###/.#."
-const bridge: Text = ".#.#./#####/.#.#."
-const flower: Text = "..#../.###./#####/.###./..#.."
-
 test "of the shapes that are as near to a block, the largest is taken" {
-  expect nearest_to("###\n###\n###") == (flower, -1, -1)
+  expect nearest_to("###\n###\n###") == (Motif.flower.drawing, -1, -1)
 }
 
 test "a tie in size goes to the shape with the first square" {
   expect nearest_to("##") == ("#", 0, 0)
-  expect nearest_to("##\n##") == (cross, -1, -1)
+  expect nearest_to("##\n##") == (Motif.cross.drawing, -1, -1)
 }
 
 test "the shape fits the patch, and stays on it if the drawing has a place" {
-  expect nearest_to("###\n###\n###", Patch { width: 4, height: 9 }) == (tower, -1, 0)
-  expect nearest_to("at row 1, column 5\n###\n###\n###") == (bridge, 0, -1)
-  expect nearest_to("at row 5, column 19\n###\n###\n###") == (tower, -1, 0)
-  expect nearest_to("at row 1, column 1\n##\n##") == (cross, 0, 0)
+  expect nearest_to("###\n###\n###", Patch { width: 4, height: 9 }) == (Motif.tower.drawing, -1, 0)
+  expect nearest_to("at row 1, column 5\n###\n###\n###") == (Motif.bridge.drawing, 0, -1)
+  expect nearest_to("at row 5, column 19\n###\n###\n###") == (Motif.tower.drawing, -1, 0)
+  expect nearest_to("at row 1, column 1\n##\n##") == (Motif.cross.drawing, 0, 0)
   expect nearest_to("##\n##", Patch { width: 2, height: 2 }) == ("#", 0, 0)
 }
 
 test "a hole is filled even if it touches the outside at a corner" {
-  expect filled(sketch.parse(".##\n#.#\n###")[0].shape).drawing() == [".##", "###", "###"]
-  expect filled(sketch.parse("#.#\n#.#\n###")[0].shape).drawing() == ["#.#", "#.#", "###"]
+  expect filled(shape_of(".##\n#.#\n###")).drawing() == [".##", "###", "###"]
+  expect filled(shape_of("#.#\n#.#\n###")).drawing() == ["#.#", "#.#", "###"]
 }
 
 fn swap_all(text: Str, patch: Patch = roomy) -> List<Sketch> {
@@ -70,7 +65,7 @@ test "the first sketch that doesn't fit or is too large is refused, and not fitt
   expect swap_all(each(wide[1..], tall[2..]))[0].change is not none
 }
 
-// The model below works from the ticket's words, on drawings as text.
+// The model below works from the rules that README.md gives for --nearest, on drawings as text.
 type Picture = List<Text>
 
 fn has_mark(picture: Picture, row: Int, column: Int) -> Bool {

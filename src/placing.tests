@@ -1,10 +1,10 @@
 import ./catalog { catalog }
 import ./forced { deduce }
-import ./helpers { Motif, random_pattern }
+import ./helpers { Motif, file_of, random_pattern }
 import ./sketch
 
 fn placed(width: Int, height: Int, motifs: [Motif], tries: Int = 10_000) -> Outcome {
-  sketches = sketch.parse(motifs.map(motif => motif.drawing).join("\n\n"))
+  sketches = sketch.parse(file_of(motifs))
   place(Patch { width, height }, deduce([]), sketches, tries).outcome
 }
 

@@ -1,7 +1,5 @@
 import ./catalog { catalog }
-import ./helpers { Motif, pattern_of, request_for }
-
-fn digits(starts: [Start]) -> Text { starts.map(start => start.digit).join("") }
+import ./helpers { Motif, digits_of, file_of, pattern_of, request_for }
 
 fn mirrors(starts: [Start]) -> Bool {
   paired = starts[..starts.size / 2 * 2]
@@ -10,7 +8,7 @@ fn mirrors(starts: [Start]) -> Bool {
 
 test "a lone cross echoes into linked crosses" {
   pattern = plan(request_for(11, 11, Motif.cross.drawing)).pattern
-  expect (digits(pattern.rows), digits(pattern.columns)) == ("011001100110", "011001100110")
+  expect (digits_of(pattern.rows), digits_of(pattern.columns)) == ("011001100110", "011001100110")
 }
 
 test "a shape that can't be stitched is refused with its own line" {
@@ -426,8 +424,7 @@ test "each sketch is a region of its own in the catalog" (
   motifs: [Motif; 4],
   seed: Int?,
 ) {
-  sketches = motifs.map(motif => motif.drawing).join("\n\n")
-  asked = request_for(width, height, sketches, seed: seed, tries: 1_000_000)
+  asked = request_for(width, height, file_of(motifs), seed: seed, tries: 1_000_000)
   made = plan(asked)
   var unclaimed =
     catalog(made.pattern).flat_map(entry => entry.regions.map(region => region.squares))

@@ -1,32 +1,23 @@
+import ./helpers { shape_of }
+
 type Small = Int where 0 <= it <= 4
 type Spots = List<(Small, Small)> where it.size > 0
 
-fn drawn(lines: [Str]) -> Shape {
-  var squares = List<Square>()
-  for row, line in lines {
-    for column, mark in line.bytes {
-      if mark == '#' { squares.push(Square { row, column }) }
-    }
-  }
-
-  Shape(squares)
-}
-
 test "a shape forgets where it was" {
-  shape = drawn(["....", "..#.", ".###"])
+  shape = shape_of("....\n..#.\n.###")
   expect shape.drawing() == [".#.", "###"]
   expect (shape.width, shape.height) == (3, 2)
 }
 
 test "an outline goes around the shape and its holes" {
-  expect Set.of(drawn(["#"]).outline())
+  expect Set.of(shape_of("#").outline())
     == Set.of([Edge.on_row(0, 0), Edge.on_row(1, 0), Edge.on_column(0, 0), Edge.on_column(1, 0)])
-  expect drawn([".#.", "###", ".#."]).outline().size == 12
-  expect drawn(["###", "#.#", "###"]).outline().size == 16
+  expect shape_of(".#.\n###\n.#.").outline().size == 12
+  expect shape_of("###\n#.#\n###").outline().size == 16
 }
 
 test "shapes of the same size and area can differ" {
-  expect drawn(["##.", ".##"]).canonical() != drawn(["###", ".#."]).canonical()
+  expect shape_of("##.\n.##").canonical() != shape_of("###\n.#.").canonical()
 }
 
 test "turning or mirroring a shape doesn't change what stands for it" (spots: Spots) {

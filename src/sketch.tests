@@ -1,16 +1,18 @@
+import ./helpers { Motif, drawing_of }
+
 fn read(text: Str) -> List<(Text?, Square?, Text)> {
-  parse(text).map(sketch => (sketch.name, sketch.corner, sketch.shape.drawing().join("/")))
+  parse(text).map(sketch => (sketch.name, sketch.corner, drawing_of(sketch.shape)))
 }
 
 test "a blank line begins the next sketch" {
   expect read("// Mine.\nbig cross\n.#.\n###\n.#.\n\n#\n\nbar\n##")
-    == [("big cross", none, ".#./###/.#."), (none, none, "#"), ("bar", none, "##")]
+    == [("big cross", none, Motif.cross.drawing), (none, none, "#"), ("bar", none, "##")]
   expect read(each("", "\n \n", "// Nothing yet.")).is_empty()
 }
 
 test "spaces, margins and Windows' line ends make no difference" {
   expect read(each(" #\n###\n #", "....\n..#\n.###...\n..#\n.", "\u{feff}.#\r\n### \r\n.#\r\n"))
-    == [(none, none, ".#./###/.#.")]
+    == [(none, none, Motif.cross.drawing)]
 }
 
 test "a place counts lines from 1" {
@@ -127,7 +129,7 @@ fn meant(lines: [Typed]) -> List<(Text?, Square?, Text)> {
 
     width = if rows.any(row => row.1 == :long_row) { 2 } else { 1 }
     name: Text? = if first == :words { first.text } else { none }
-    sketches.push((name, none, rows.map(row => row.1.text.pad_end(width, '.')).join("/")))
+    sketches.push((name, none, rows.map(row => row.1.text.pad_end(width, '.')).join("\n")))
   }
 
   sketches

@@ -1,20 +1,8 @@
 import ./catalog { catalog }
 import ./flip { flip }
-import ./helpers { request_for }
+import ./helpers { drawn_squares, request_for }
 import ./nearest
 import ./plan { Request }
-import ./shape { Square }
-
-fn drawn_squares(lines: [Str]) -> List<Square> {
-  var squares = List<Square>()
-  for row, line in lines {
-    for column, mark in line.bytes {
-      if mark == '#' { squares.push(Square { row, column }) }
-    }
-  }
-
-  squares
-}
 
 test "the summary has the pattern's starts, and each entry's letter, count and drawing" {
   made = plan.plan(request_for(48, 41, seed: each(0..8), tries: 0))
