@@ -6,76 +6,6 @@ import ./nearest
 import ./plan { Request }
 import ./shape { Shape }
 
-// Returns the value that follows each `opening`.
-fn values(svg: Str, opening: Str) -> List<Str> {
-  svg.split_text(opening).list()[1..].map(rest => rest.cut('\'').0)
-}
-
-// Splits a path into its moves, each as the first three numbers in it.
-fn moves(path: Str) -> List<(Int, Int, Int, Bool)> {
-  path.split('M').filter(move => not move.is_empty()).map(move => {
-    numbers = move.split_in(ascii_set(" hvz")).filter_map(part => part.to_int())
-    (numbers[0], numbers[1], numbers[2], move.has('h'))
-  })
-}
-
-// Returns the squares that a path fills.
-fn filled(path: Str) -> List<Square> {
-  for move in path.split('M').list()[1..] {
-    length = moves(move)[0].2
-    expect move.ends_with("h{length}v1h-{length}z")
-  }
-
-  moves(path).flat_map(((x, y, length, _)) => {
-    List.filled_by(length, step => Square { row: y, column: x + step })
-  })
-}
-
-type SmallSide = Int where 1 <= it <= 24
-
-test "the chart has every start, stitch and region, and no others" (
-  width: SmallSide,
-  height: SmallSide,
-  seed: Int,
-) {
-  made = plan.plan(request_for(width, height, seed: seed, tries: 0))
-  entries = catalog(made.pattern)
-  svg = draw([], made, entries)
-
-  starts = made.pattern.rows + made.pattern.columns
-  expect values(svg, "<circle class='").map(name => Start.from_name(name))
-    == starts.map(start => some(start))
-
-  var expected = List<(Int, Int, Int, Bool)>()
-  for y, start in made.pattern.rows {
-    for x in (if start == :stitch { 0 } else { 1 })..width by 2 { expected.push((x, y, 1, true)) }
-  }
-
-  for x, start in made.pattern.columns {
-    for y in (if start == :stitch { 0 } else { 1 })..height by 2 { expected.push((x, y, 1, false)) }
-  }
-
-  expect values(svg, "class='thread' d='").flat_map(path => moves(path)) == expected
-
-  paths = svg.lines().filter(line => line.starts_with("<path class='region'"))
-  expect paths.size == entries.size
-  for index, entry in entries {
-    shaded = filled(values(paths[index], " d='")[0])
-    expect shaded == entry.regions.flat_map(region => region.squares)
-    expect svg.contains(">{wording.entry_letters(index)} × {entry.regions.size}<")
-  }
-}
-
-test "a sketch is marked and listed, with its name escaped" {
-  asked = request_for(3, 3, "<b> & co at row 2, column 3\n{Motif.dot.drawing}", tries: 0)
-  made = plan.plan(asked)
-  svg = draw(asked.sketches, made, catalog(made.pattern))
-  expect svg.contains(`class="sketched" d="M2 1h1M2 2h1M2 1v1M3 1v1"`)
-  expect svg.contains("sketch 1 (&lt;b&gt; &amp; co) is shape ")
-  expect values(svg, "<g class='").filter(name => name != "letters").join(" ")
-    == "free forced forced free free free forced forced"
-}
-
 // An element of the picture, with the text that it begins with.
 data Element { name: Text, attributes: Map<Text, Text>, text: Text, children: List<Element> = [] }
 
@@ -116,9 +46,34 @@ fn Element.of_class(self, class: Str) -> List<Element> {
   @children.filter(child => child.get("class") == class)
 }
 
+// Returns all that's inside it, at any depth, in the order that it's drawn.
+fn Element.descendants(self) -> List<Element> {
+  @children.flat_map(child => [child] + child.descendants())
+}
+
 // The numbers in its transform.
 fn Element.placement(self) -> List<F64> {
   @get("transform").split_in(ascii_set("() ")).filter_map(part => part.to_float())
+}
+
+// Splits a path into its moves, each as the first three numbers in it.
+fn moves(path: Str) -> List<(Int, Int, Int, Bool)> {
+  path.split('M').filter(move => not move.is_empty()).map(move => {
+    numbers = move.split_in(ascii_set(" hvz")).filter_map(part => part.to_int())
+    (numbers[0], numbers[1], numbers[2], move.has('h'))
+  })
+}
+
+// Returns the squares that a path fills.
+fn painted_squares(path: Str) -> List<Square> {
+  for move in path.split('M').list()[1..] {
+    length = moves(move)[0].2
+    expect move.ends_with("h{length}v1h-{length}z")
+  }
+
+  moves(path).flat_map(((x, y, length, _)) => {
+    List.filled_by(length, step => Square { row: y, column: x + step })
+  })
 }
 
 // A guide that has been read back, with what it was drawn from.
@@ -139,6 +94,52 @@ fn sample(width: Int, height: Int, seed: Int, sketches: Str = "", flips: [Line] 
 fn Sample.chart(self) -> Element { @page.named("g")[0] }
 fn Sample.listing(self) -> Element { @page.named("g")[1] }
 fn Sample.cards(self) -> List<Element> { @listing().named("g").filter(g => g.get("class") == "") }
+
+type SmallSide = Int where 1 <= it <= 24
+
+test "the chart has every start, stitch and region, and no others" (
+  width: SmallSide,
+  height: SmallSide,
+  seed: Int,
+) {
+  drawn = Sample.of(request_for(width, height, seed: seed, tries: 0))
+  (pattern, parts) = (drawn.made.pattern, drawn.page.descendants())
+
+  marks = parts.filter(part => part.name == "circle")
+  expect marks.map(mark => Start.from_name(mark.get("class")))
+    == (pattern.rows + pattern.columns).map(start => some(start))
+
+  var expected = List<(Int, Int, Int, Bool)>()
+  for y, start in pattern.rows {
+    for x in (if start == :stitch { 0 } else { 1 })..width by 2 { expected.push((x, y, 1, true)) }
+  }
+
+  for x, start in pattern.columns {
+    for y in (if start == :stitch { 0 } else { 1 })..height by 2 { expected.push((x, y, 1, false)) }
+  }
+
+  threads = parts.filter(part => part.get("class") == "thread")
+  expect threads.flat_map(path => moves(path.get("d"))) == expected
+
+  shadings = parts.filter(part => part.name == "path" and part.get("class") == "region")
+  expect shadings.size == drawn.entries.size
+  for index, entry in drawn.entries {
+    shaded = painted_squares(shadings[index].get("d"))
+    expect shaded == entry.regions.flat_map(region => region.squares)
+    expect parts.any(part => part.text == "{wording.entry_letters(index)} × {entry.regions.size}")
+  }
+}
+
+test "a sketch is marked and listed, with its name escaped" {
+  drawn = Sample.of(request_for(3, 3, "<b> & co at row 2, column 3\n{Motif.dot.drawing}", tries: 0))
+  expect drawn.chart().of_class("sketched")[0].get("d") == "M2 1h1M2 2h1M2 1v1M3 1v1"
+  expect drawn.listing()
+    .named("text")[1].text
+    .starts_with("sketch 1 (&lt;b&gt; &amp; co) is shape ")
+  classes = drawn.page.descendants().filter(part => part.name == "g").map(g => g.get("class"))
+  expect classes.filter(name => name != "" and name != "letters").join(" ")
+    == "free forced forced free free free forced forced"
+}
 
 test "each line has its number and its start mark beside it, in red if it's forced" (
   width: SmallSide,
@@ -223,7 +224,7 @@ fn Sample.expect_cards_match_chart(self) {
     names.add(name)
     fills.push(area.get("fill"))
 
-    squares = filled(area.get("d"))
+    squares = painted_squares(area.get("d"))
     shape = Shape(squares)
     regions = @entries[index].regions
     expect squares == shape.squares and moves(outline.get("d")).sorted() == border(squares)
@@ -235,7 +236,7 @@ fn Sample.expect_cards_match_chart(self) {
     )
 
     expect shadings[index].get("fill") == area.get("fill")
-    expect filled(shadings[index].get("d")) == regions.flat_map(region => region.squares)
+    expect painted_squares(shadings[index].get("d")) == regions.flat_map(region => region.squares)
     letters = letterings[index].children
     expect letters.size == regions.size
     for at, letter in letters {
