@@ -1,6 +1,5 @@
 // Draws the stitching guide as an SVG image: a chart of the patch, and below it the catalog.
 import markup
-import unicode
 import ./catalog { Entry }
 import ./change { Change, Mark }
 import ./pattern { Direction, Edge, Line, Pattern, Start }
@@ -8,7 +7,7 @@ import ./plan { Plan, moved }
 import ./shape { Square }
 import ./sketch { Sketch }
 import ./wording
-import ./wrap { fits, wrap }
+import ./wrap { wrap, wrap_note }
 
 // Every guide begins with this.
 pub const opening = "<svg"
@@ -33,9 +32,6 @@ const card_width = 134
 const card_height = 160
 const picture_size = 100
 const key_item_width = 100
-
-// A name of up to this many characters only has its note broken if it might leave the page.
-const short_name_size = 30
 
 pub fn draw(sketches: [Sketch], plan: Plan, entries: [Entry]) -> Text {
   patch = plan.pattern.patch
@@ -120,16 +116,10 @@ fn shade(index: Size) -> Text { shades[index % shades.size] }
 fn note_lines(sketches: [Sketch], plan: Plan, entries: [Entry], width: Int) -> List<Text> {
   var lines = wording.flip_lists(plan).flat_map(list => wrap(list, width))
   for index, note in wording.sketch_lines(sketches, plan, entries) {
-    lines.append(broken(note, sketches[index], width))
+    lines.append(wrap_note(note, sketches[index].name, width, margin))
   }
 
   lines
-}
-
-// Breaks what's said of a sketch into lines. One that's left whole may run into the margin.
-fn broken(words: Str, sketch: Sketch, width: Int) -> List<Text> {
-  has_long_name = sketch.name is some(name) and unicode.grapheme_count(name) > short_name_size
-  if has_long_name or not fits(words, width + margin) { wrap(words, width) } else { [words] }
 }
 
 // Returns the drawing and its height.
@@ -142,7 +132,7 @@ fn catalog_section(sketches: [Sketch], entries: [Entry], notes: [Text], width: I
   var top = (notes.size + 1) * text_height
   for index, sketch in sketches {
     change = sketch.change else continue
-    caption = broken(wording.change_caption(sketches, index, change), sketch, width)
+    caption = wrap_note(wording.change_caption(sketches, index, change), sketch.name, width, margin)
     (drawing, height) = change_section(caption, change)
     parts.add("<g class='change' transform='translate(0 {top})'>{drawing}</g>\n")
     top += height

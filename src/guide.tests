@@ -5,6 +5,7 @@ import ./helpers { Motif, file_of, long_name, request_for, shape_of }
 import ./nearest
 import ./plan { Request }
 import ./shape { Shape }
+import ./wrap { measured_width }
 
 // An element of the picture, with the text that it begins with.
 data Element { name: Text, attributes: Map<Text, Text>, text: Text, children: List<Element> = [] }
@@ -325,31 +326,6 @@ test "each sketch is edged where it's said to be, and has the letter that's said
   expect moves(drawn.chart().of_class("sketched")[0].get("d")).sorted() == edges.sorted()
 }
 
-// The widths of ' ' to '~' at 12px, in the wider of DejaVu Sans and Liberation Sans, as Chromium
-// measured them.
-const ascii_widths: List<F64> = [
-  3.8, 4.8, 5.5, 10.1, 7.6, 11.4, 9.4, 3.3, 4.7, 4.7, 6.0, 10.1, 3.8, 4.3, 3.8, 4.0, 7.6, 7.6,
-  7.6, 7.6, 7.6, 7.6, 7.6, 7.6, 7.6, 7.6, 4.0, 4.0, 10.1, 10.1, 10.1, 6.7, 12.2, 8.2, 8.2, 8.7,
-  9.2, 8.0, 7.3, 9.3, 9.0, 3.5, 6.0, 8.0, 6.7, 10.4, 9.0, 9.4, 8.0, 9.4, 8.7, 8.0, 7.3, 8.8, 8.2,
-  11.9, 8.2, 8.0, 8.2, 4.7, 4.0, 4.7, 10.1, 6.7, 6.0, 7.4, 7.6, 6.6, 7.6, 7.4, 4.2, 7.6, 7.6, 3.3,
-  3.3, 6.9, 3.3, 11.7, 7.6, 7.3, 7.6, 7.6, 4.9, 6.3, 4.7, 7.6, 7.1, 9.8, 7.1, 7.1, 6.3, 7.6, 4.0,
-  7.6, 10.1,
-]
-
-fn measured_width(char: Char) -> F64 {
-  match char {
-    ' '..='~' => ascii_widths[Int(char) - 32]
-    '㊗' => 15.0
-    'ぁ'..='鿿' => 12.0  // Japanese is set in squares.
-    '\u{301}' => 0.0     // An accent goes over the letter before it.
-    'Щ' => 13.1
-    '🌸' => 15.0
-    'Ǆ' => 17.1
-    '‱' => 20.8  // Those fonts have nothing wider.
-    else => panic("{char} wasn't measured")
-  }
-}
-
 fn unescaped(text: Str) -> Text {
   text
     .replace("&lt;", "<")
@@ -441,13 +417,6 @@ test "a short name of wide symbols doesn't push its note off the page" {
   drawn = sample(3, 3, 0, "{each("‱", "🌸").repeat(30)}\n#")
   expect drawn.listing().named("text")[1..].size > 1
   drawn.expect_readable_notes()
-}
-
-test "no line is taken to fit in less than its measured width" {
-  for code in 32..127 {
-    char = Char(u8(code))
-    expect not fits("{char}".repeat(100), (measured_width(char) * 100.0).to_int_clamped(0, 9999))
-  }
 }
 
 test "a name of 30 characters keeps its note on one line, if it's sure to fit" {
