@@ -12,6 +12,7 @@ import ./pattern { Line, Patch }
 import ./plan { Refusal, Request }
 import ./repeat { Repeat }
 import ./sketch { Sketch, Unreadable }
+import ./stop { Stop, bad_input_code }
 import ./summary
 import ./wording
 
@@ -41,18 +42,12 @@ Options is cli.Cli {
   flip_columns as "--flip-columns LINES"
 }
 
-const refused_code: u8 = 1
-const bad_input_code: u8 = 2
-const gave_up_code: u8 = 3
-
 // The only file that's ever written is one that `may_save_to` has allowed.
 claim never uses files except [files.read, io.save_or_print]
 
 claim before io.save_or_print(out, _) {
   if out is some(path) { last may_save_to(path) returned true }
 }
-
-data Stop { exit_code: u8, message: Text }
 
 fn lines_to_flip(options: Options) -> List<Line> {
   var lines = List<Line>()
@@ -78,42 +73,24 @@ fn may_save_to(path: Path) -> Bool {
 fn check_out_file(options: Options) {
   out = options.out else return
   if options.sketches is some(file) and io.is_same_file(file.path(), out.path()) {
-    fail Stop { exit_code: bad_input_code, message: "the guide would overwrite the sketches" }
+    fail Stop.out_is_sketches
   }
 
-  if not may_save_to(out.path()) {
-    fail Stop {
-      exit_code: bad_input_code,
-      message: "won't save over {out.text()}, which isn't empty and doesn't begin with {guide.opening}, as a guide does",
-    }
-  }
+  if not may_save_to(out.path()) { fail Stop.out_is_not_a_guide(out.text()) }
 }
 
 fn read_sketches(options: Options) -> List<Sketch> {
   file = options.sketches else return []
-  sketch.parse(io.read_text(file.path())) catch Unreadable { line_number, problem } {
-    fail Stop {
-      exit_code: bad_input_code,
-      message: "{file.text()}:{line_number}: {problem.message}",
-    }
-  }
-}
-
-fn refused(request: Request, refusal: Refusal) -> Stop {
-  Stop {
-    exit_code: if refusal is :gave_up { gave_up_code } else { refused_code },
-    message: wording.refusal_message(request, refusal),
+  sketch.parse(io.read_text(file.path())) catch Unreadable(mistake) {
+    fail Stop.unreadable(file.text(), mistake)
   }
 }
 
 fn with_nearest_shapes(request: Request) -> Request {
   sketches = nearest.swap_unstitchable(request.patch, request.sketches) catch e {
     fail match e {
-      Refusal(refusal) => refused(request, refusal)
-      TooLarge { index } => Stop {
-        exit_code: refused_code,
-        message: wording.too_large(request.sketches, index),
-      }
+      Refusal(refusal) => Stop.no_plan(request, refusal)
+      TooLarge(refusal) => Stop.too_large(request.sketches, refusal)
     }
   }
 
@@ -124,10 +101,7 @@ fn run(options: Options) {
   claim if not options.nearest { nearest.swap_unstitchable never called }
 
   patch = options.size
-  listed = lines_to_flip(options) catch e {
-    fail Stop { exit_code: bad_input_code, message: wording.no_such_line(patch, e) }
-  }
-
+  listed = lines_to_flip(options) catch e { fail Stop.no_such_line(patch, e) }
   check_out_file(options)
 
   var given = List<Demand>()
@@ -143,10 +117,9 @@ fn run(options: Options) {
   }
 
   request = if options.nearest { with_nearest_shapes(asked) } else { asked }
-  found = plan.plan(request) catch refusal { fail refused(request, refusal) }
+  found = plan.plan(request) catch refusal { fail Stop.no_plan(request, refusal) }
   made = flip(request.sketches, found, listed) catch e {
-    message = wording.would_open(request.sketches, found, listed, e)
-    fail Stop { exit_code: refused_code, message }
+    fail Stop.would_open(request.sketches, found, listed, e)
   }
 
   entries = catalog(made.pattern)
@@ -168,7 +141,7 @@ fn main() -> u8 {
   options = cli.read<Options>("onestitch") catch e { return cli.report(e) }
   run(options) catch e {
     return match e {
-      Stop(stop) => io.report(stop.exit_code, "onestitch: {system.unquoted_line(stop.message)}")
+      Stop(stop) => io.report(stop.exit_code(), "onestitch: {system.unquoted_line(stop.message())}")
       io.Error(error) => io.report(bad_input_code, "onestitch: {error}")
     }
   }

@@ -8,7 +8,7 @@ import ./nearest { is_within_limit, max_drawing_size }
 import ./pattern { Direction, Line, Patch }
 import ./plan { Plan, Refusal, Request }
 import ./shape { Square }
-import ./sketch { Sketch }
+import ./sketch { Sketch, Unreadable }
 
 pub fn line_name(line: Line) -> Text { "{line.direction.name} {line.index + 1}" }
 
@@ -115,6 +115,16 @@ pub fn would_open(sketches: [Sketch], plan: Plan, listed: [Line], refusal: Would
   "--flip-{line.direction.name}s can't flip {line_name(asked)}: "
     + "{sketch_name(sketches, index)} at {place_name(plan.corners[index])} "
     + "has stitches on {along}, and would no longer be closed"
+}
+
+pub fn unreadable(file: Str, mistake: Unreadable) -> Text {
+  "{file}:{mistake.line_number}: {mistake.problem.message}"
+}
+
+pub const out_is_sketches = "the guide would overwrite the sketches"
+
+pub fn out_is_not_a_guide(file: Str, opening: Str) -> Text {
+  "won't save over {file}, which isn't empty and doesn't begin with {opening}, as a guide does"
 }
 
 pub fn mirror_warning(request: Request) -> Text {
