@@ -11,6 +11,7 @@ import ./nearest { TooLarge }
 import ./pattern { Line, Patch }
 import ./plan { Refusal, Request }
 import ./repeat { Repeat }
+import ./saving
 import ./sketch { Sketch, Unreadable }
 import ./stop { Stop, bad_input_code }
 import ./summary
@@ -46,7 +47,7 @@ Options is cli.Cli {
 claim never uses files except [files.read, io.save_or_print]
 
 claim before io.save_or_print(out, _) {
-  if out is some(path) { last may_save_to(path) returned true }
+  if out is some(path) { last saving.may_save_to(path) returned true }
 }
 
 fn lines_to_flip(options: Options) -> List<Line> {
@@ -54,29 +55,6 @@ fn lines_to_flip(options: Options) -> List<Line> {
   for rows in options.flip_rows { lines.append(rows.lines(options.size, :row)) }
   for columns in options.flip_columns { lines.append(columns.lines(options.size, :column)) }
   lines
-}
-
-// Writing to one of these replaces nothing, even if the shell has sent the stream to a file.
-const standard_streams: List<Text> = [
-  "/dev/stdout", "/dev/fd/1", "/proc/self/fd/1",
-  "/dev/stderr", "/dev/fd/2", "/proc/self/fd/2",
-]
-
-// Of ordinary files, only an empty one or an earlier guide may be replaced.
-fn may_save_to(path: Path) -> Bool {
-  if standard_streams.has(path.display()) { return true }
-  stat = io.stat(path) else return true
-  if stat.kind != :file or stat.size == 0 { return true }
-  io.open(path).read_exact(0, guide.opening.size) == guide.opening.bytes
-}
-
-fn check_out_file(options: Options) {
-  out = options.out else return
-  if options.sketches is some(file) and io.is_same_file(file.path(), out.path()) {
-    fail Stop.out_is_sketches
-  }
-
-  if not may_save_to(out.path()) { fail Stop.out_is_not_a_guide(out.text()) }
 }
 
 fn read_sketches(options: Options) -> List<Sketch> {
@@ -102,7 +80,7 @@ fn run(options: Options) {
 
   patch = options.size
   listed = lines_to_flip(options) catch e { fail Stop.no_such_line(patch, e) }
-  check_out_file(options)
+  saving.check_out_file(options.out, options.sketches)
 
   var given = List<Demand>()
   if options.rows is some(rows) { given.append(rows.demands(patch, :row)) }
@@ -125,9 +103,7 @@ fn run(options: Options) {
   entries = catalog(made.pattern)
   svg = guide.draw(request.sketches, made, entries)
 
-  // A search can take minutes, and sketches may have been saved there meanwhile.
-  check_out_file(options)
-  io.save_or_print(options.out?.path(), add => add(svg))
+  saving.save_or_print(svg, options.out, options.sketches)
   if options.out is not none {
     io.write_stdout(summary.describe(request.sketches, made, entries))
   }
