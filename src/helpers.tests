@@ -5,7 +5,7 @@ import ./pattern { Direction, Patch, Pattern, Start }
 import ./plan { Request }
 import ./repeat { Repeat }
 import ./shape { Shape, Square }
-import ./sketch
+import ./sketch_file
 
 // `sketches` is as in a file, and `rows` and `columns` are as on the command line.
 pub fn request_for(
@@ -22,7 +22,7 @@ pub fn request_for(
     (Repeat.read(digits) else panic("that's a repeat")).demands(patch, direction)
   })
 
-  Request { patch, sketches: sketch.parse(sketches), given, seed, tries }
+  Request { patch, sketches: sketch_file.parse(sketches), given, seed, tries }
 }
 
 // Reads 1 as a stitch, 0 as a gap and a dot as a free line.

@@ -1,12 +1,13 @@
 import random
 import ./helpers { Motif, drawing_of, sewn_shapes, shape_of }
 import ./pattern { Line, Start }
+import ./sketch_file
 
 const roomy = Patch { width: 21, height: 21 }
 
 // Returns the nearest shape's drawing, and how far down and right of the sketch it lies.
 fn nearest_to(text: Str, patch: Patch = roomy) -> (Text, Int, Int) {
-  Laid { shape, offset } = nearest(patch, sketch.parse(text)[0])
+  Laid { shape, offset } = nearest(patch, sketch_file.parse(text)[0])
   (drawing_of(shape), offset.row, offset.column)
 }
 
@@ -33,12 +34,12 @@ test "a hole is filled even if it touches the outside at a corner" {
 }
 
 fn swap_all(text: Str, patch: Patch = roomy) -> List<Sketch> {
-  swap_unstitchable(patch, sketch.parse(text))
+  swap_unstitchable(patch, sketch_file.parse(text))
 }
 
 test "a drawing that can be stitched is never changed, even if it has a hole or is large" {
   text = "{each(Motif.all).drawing}\n\n{".#".repeat(9)}.\n{"#".repeat(19)}\n{".#".repeat(9)}."
-  expect swap_all(text) == sketch.parse(text)
+  expect swap_all(text) == sketch_file.parse(text)
 }
 
 test "a swapped sketch keeps its name, and its place moves with the new shape's corner" {

@@ -7,7 +7,8 @@ import ./line_numbers { LineNumbers }
 import ./pattern { Line, Patch }
 import ./plan { Request }
 import ./repeat { Repeat }
-import ./sketch { Sketch, Unreadable }
+import ./sketch { Sketch }
+import ./sketch_file { Unreadable }
 import ./stop { Stop }
 
 // Finds a hitomezashi pattern that has the shapes you sketch, and draws its stitching guide as SVG.
@@ -57,7 +58,7 @@ pub fn Options.read_request(self) -> Request {
 
 fn Options.read_sketches(self) -> List<Sketch> {
   file = @sketches else return []
-  sketch.parse(io.read_text(file.path())) catch Unreadable(mistake) {
+  sketch_file.parse(io.read_text(file.path())) catch Unreadable(mistake) {
     fail Stop.unreadable(file.text(), mistake)
   }
 }

@@ -2,9 +2,10 @@ import ./catalog { catalog }
 import ./forced { deduce }
 import ./helpers { Motif, file_of, random_pattern }
 import ./sketch
+import ./sketch_file
 
 fn placed(width: Int, height: Int, motifs: [Motif], tries: Int = 10_000) -> Outcome {
-  sketches = sketch.parse(file_of(motifs))
+  sketches = sketch_file.parse(file_of(motifs))
   place(Patch { width, height }, deduce([]), sketches, tries).outcome
 }
 

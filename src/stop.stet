@@ -5,7 +5,8 @@ import ./line_numbers { NoSuchLine }
 import ./nearest { TooLarge }
 import ./pattern { Line, Patch }
 import ./plan { Plan, Refusal, Request }
-import ./sketch { Sketch, Unreadable }
+import ./sketch { Sketch }
+import ./sketch_file { Unreadable }
 import ./wording
 
 const refused_code: u8 = 1

@@ -8,7 +8,8 @@ import ./nearest { is_within_limit, max_drawing_size }
 import ./pattern { Direction, Line, Patch }
 import ./plan { Plan, Refusal, Request }
 import ./shape { Square }
-import ./sketch { Sketch, Unreadable }
+import ./sketch { Sketch }
+import ./sketch_file { Unreadable }
 
 pub fn line_name(line: Line) -> Text { "{line.direction.name} {line.index + 1}" }
 

@@ -1,11 +1,11 @@
 // What a summary says, and giving its drawings back as sketches.
 import server/scenarios { CommandResult, read_file, run_command, write_file }
+import ../sketch_file
 import /src/catalog { catalog }
 import /src/guide
 import /src/helpers { Motif, long_name, request_for }
 import /src/main { cross_summary, expect_summary, with_tool }
 import /src/plan
-import /src/sketch
 import /src/summary
 
 test "a saved guide comes with a summary" with scenarios {
@@ -135,7 +135,8 @@ test "every shape in a summary can be sketched, and is then found" with scenario
       parts = run_command("{size} in -o guide.svg").stdout.split_text("\n\n").list()
       letters = parts[0].split_text(" is shape ").list()[1].cut(',').0
       found = parts.first_where(part => part.starts_with("{letters} × ")) else panic("no entry")
-      expect sketch.parse(found)[0].shape.canonical() == sketch.parse(drawing)[0].shape.canonical()
+      expect sketch_file.parse(found)[0].shape.canonical()
+        == sketch_file.parse(drawing)[0].shape.canonical()
     }
   })
 }
