@@ -22,6 +22,9 @@ pub table Problem | message: Str {
 
 pub data Unreadable { line_number: Int, problem: Problem }
 
+// What one line of the file holds, once any comment is taken off its end.
+type FileLine = blank | comment | heading(Str) | row(marks: Str)
+
 // A sketch that's being read.
 type Draft {
   line_number: Int,
@@ -33,32 +36,41 @@ type Draft {
 }
 
 pub fn parse(text: Str) -> List<Sketch> {
-  // `lines` doesn't end a line at a bare CR.
-  lf_text = text.trim_prefix("\u{feff}").replace("\r\n", "\n").replace("\r", "\n")
   var sketches = List<Sketch>(), draft: Draft? = none
-  for index, line in lf_text.lines() {
-    line_number = index + 1
-    (written, comment) = line.cut_text("//")
-    content = written.trim()
-    if content.is_empty() and comment is not none { continue }
-
-    if content.has('#') or content.starts_with(".") {
-      var current = draft.take() else Draft { line_number }
-      current.add_row(written.trim_end(), line_number)
-      draft = current
-    } else {
-      // Words just below a drawing may be a mistyped row of it.
-      if not content.is_empty() and draft is some(above) and above.row_count > 0 {
-        fail Unreadable { line_number, problem: :no_blank_line }
+  lf_text = with_lf_ends(text)
+  for index, written in lf_text.lines() {
+    (line, line_number) = (classify(written), index + 1)
+    if draft is some(above) { above.check_next(line, line_number) }
+    if line is :blank | :heading(_) and draft.take() is some(done) { sketches.push(done.finish()) }
+    match line {
+      :blank | :comment => {}
+      :heading(heading) => draft = parse_heading(heading, line_number)
+      :row(marks) => {
+        var current = draft.take() else Draft { line_number }
+        current.add_row(marks, line_number)
+        draft = current
       }
-
-      if draft.take() is some(done) { sketches.push(done.finish()) }
-      if not content.is_empty() { draft = parse_heading(content, line_number) }
     }
   }
 
   if draft is some(done) { sketches.push(done.finish()) }
   sketches
+}
+
+// `lines` doesn't end a line at a bare CR. This also drops a byte-order mark.
+fn with_lf_ends(text: Str) -> Text {
+  text.trim_prefix("\u{feff}").replace("\r\n", "\n").replace("\r", "\n")
+}
+
+fn classify(line: Str) -> FileLine {
+  (written, comment) = line.cut_text("//")
+  content = written.trim()
+  if content.is_empty() {
+    return if comment is none { :blank } else { :comment }
+  }
+
+  if content.has('#') or content.starts_with(".") { return :row(written.trim_end()) }
+  :heading(content)
 }
 
 fn parse_heading(heading: Str, line_number: Int) -> Draft {
@@ -113,12 +125,23 @@ fn parse_line_number(digits: Str) -> Size? {
   Size.of(Int(try u32.of(try digits.parse_digits(10))) - 1)
 }
 
-fn Draft.add_row(edit self, marks: Str, line_number: Int) {
-  // Only comments can lie between, and they may have been meant to part two drawings.
-  if @last_row_line_number is some(above) and above != line_number - 1 {
-    fail Unreadable { line_number, problem: :rows_apart }
-  }
+// Refuses a line that may not follow a row, unless a blank line comes between them.
+fn Draft.check_next(self, line: FileLine, line_number: Int) {
+  last_row = @last_row_line_number else return
+  match line {
+    :blank | :comment => {}
 
+    // Words just below a drawing may be a mistyped row of it.
+    :heading(_) => fail Unreadable { line_number, problem: :no_blank_line }
+
+    // Only comments can lie between, and they may have been meant to part two drawings.
+    :row(_) => if line_number != last_row + 1 {
+      fail Unreadable { line_number, problem: :rows_apart }
+    }
+  }
+}
+
+fn Draft.add_row(edit self, marks: Str, line_number: Int) {
   for column, mark in marks.bytes {
     match mark {
       '#' => @squares.push(Square { row: @row_count, column })
