@@ -55,7 +55,7 @@ pub fn plan(request: Request) -> Plan {
     :placed(corners) => stitched(request, corners, placement.gave_up_on_mirror)
     :impossible => {
       proof nothing_else_was_ruled_out(request, fixed, settled)
-      fail explain(request, fixed, culprits(request, fixed))
+      fail explain(request, fixed)
     }
     :gave_up => fail Refusal.gave_up
   }
@@ -190,48 +190,4 @@ fn filled_starts(patch: Patch, forced: Forced, direction: Direction, seed: Int?)
   echoed = if seed is none { fill.echo(starts) } else { none }
   var rng = random.stream(seed else 0, Int(direction))
   fill.complete(starts, echoed else fill.shuffle(starts.size, edit rng))
-}
-
-// Finds a line to blame when the parties can't all be satisfied. It gives each of their sketches in
-// turn its best place, until one of them disagrees even there.
-fn explain(request: Request, fixed: [Demand], parties: Set<Party>) -> Refusal {
-  proved require all_fit(request), every demand in fixed { was_made(request, demand) }
-  claim is_true_of(request, result) and result is not :gave_up
-
-  var so_far = made_by(parties, fixed), taken = Set<Square>()
-  for sketch in sketches_of(parties, request) {
-    if sketch.corner is some(corner) { taken.add(sketch.shape.first_square(corner)) }
-  }
-
-  for index, sketch in request.sketches {
-    invariant every demand in so_far { was_made(request, demand) }
-
-    if sketch.corner is not none or not parties.has(:sketch(index)) { continue }
-    forced = deduce(so_far) catch e { return :conflict_anywhere(e) }
-    corner = best_corner(request.patch, forced, taken, sketch.shape) else return :no_room(index)
-    taken.add(sketch.shape.first_square(corner))
-    so_far.append(demands(sketch.shape, index, corner))
-  }
-
-  _ = deduce(so_far) catch e { return :conflict_anywhere(e) }
-  panic("the search would have found these places")
-}
-
-// Returns the place where the fewest of a shape's stitches are ruled out. It passes over a place
-// where the shape is stitched already, for a sketch that has taken it.
-fn best_corner(patch: Patch, forced: Forced, taken: Set<Square>, shape: Shape) -> Square? {
-  claim if result is some(corner) { shape.lies_on(patch, corner) }
-
-  outline = shape.outline()
-  var best: Square? = none, fewest = Int.max_value()
-  for row in 0..=patch.height - shape.height {
-    for column in 0..=patch.width - shape.width {
-      corner = Square { row, column }
-      missing = outline.count(edge => forced.rules_out(moved(edge, corner)))
-      if missing == 0 and not taken.has(shape.first_square(corner)) { return corner }
-      if 0 < missing < fewest { (best, fewest) = (corner, missing) }
-    }
-  }
-
-  best
 }
