@@ -3,8 +3,8 @@ part flip_rules
 
 import ./fill
 import ./pattern { Direction, Edge, Line, Patch, Pattern, Start }
-import ./plan { Plan, moved }
-import ./shape { Shape, Square }
+import ./plan { Plan }
+import ./shape { Shape, Square, moved_edge }
 import ./sketch { Sketch, shows_all }
 
 // The outline of the sketch at `index` runs along this line, so flipping it would open the sketch.
@@ -77,7 +77,7 @@ fn check_outlines(sketches: [Sketch], corners: [Square], lines: Set<Line>) {
 
   for index, sketch in sketches {
     for edge in sketch.shape.outline() {
-      line = moved(edge, corners[index]).line
+      line = moved_edge(edge, corners[index]).line
       if lines.has(line) { fail WouldOpen { index, line } }
     }
   }

@@ -3,8 +3,8 @@ import markup
 import ./catalog { Entry }
 import ./change { Change, Mark }
 import ./pattern { Direction, Edge, Line, Pattern, Start }
-import ./plan { Plan, moved }
-import ./shape { Square }
+import ./plan { Plan }
+import ./shape { Square, moved_edge }
 import ./sketch { Sketch }
 import ./wording
 import ./wrap { wrap, wrap_note }
@@ -74,7 +74,9 @@ fn chart(sketches: [Sketch], plan: Plan, entries: [Entry]) -> Html {
 
   var sketched = ""
   for index, sketch in sketches {
-    for edge in sketch.shape.outline() { sketched.add(stroke(moved(edge, plan.corners[index]))) }
+    for edge in sketch.shape.outline() {
+      sketched.add(stroke(moved_edge(edge, plan.corners[index])))
+    }
   }
 
   """

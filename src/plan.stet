@@ -6,7 +6,7 @@ import ./fill
 import ./forced { Demand, Disagreement, Forced, deduce }
 import ./pattern { Direction, Edge, Line, Patch, Pattern, Start }
 import ./placing
-import ./shape { Shape, Square }
+import ./shape { Shape, Square, moved_edge }
 import ./sketch { Sketch, shows_all }
 
 pub data Request {
@@ -124,13 +124,6 @@ fn all_demands(request: Request, corners: [Square]) -> List<Demand> {
   all
 }
 
-pub fn moved(edge: Edge, corner: Square) -> Edge {
-  match edge.line.direction {
-    :row => Edge.on_row(edge.line.index + corner.row, edge.along + corner.column)
-    :column => Edge.on_column(edge.line.index + corner.column, edge.along + corner.row)
-  }
-}
-
 fn demands(shape: Shape, index: Int, corner: Square) -> List<Demand> {
   claim demands_all(result, shape, corner)
   claim every demand in result {
@@ -141,16 +134,26 @@ fn demands(shape: Shape, index: Int, corner: Square) -> List<Demand> {
 }
 
 fn demand_for(edge: Edge, index: Int, corner: Square) -> Demand {
-  stitch = moved(edge, corner)
+  stitch = moved_edge(edge, corner)
   Demand { line: stitch.line, start: stitch.needed_start(), source: :sketch(index, corner) }
 }
 
-// Returns false if the shape disagrees with itself.
+// Returns a line of its drawing that the shape disagrees with itself on, if there is one.
+fn disputed_line(shape: Shape) -> Line? {
+  claim if result is some(line) {
+    disagrees_with_itself(shape, line)
+  } else {
+    agrees_with_itself(shape)
+  }
+
+  _ = deduce(demands(shape, 0, Square { row: 0, column: 0 })) catch e { return e.first.line }
+  none
+}
+
 pub fn can_be_stitched(shape: Shape) -> Bool {
   claim result == agrees_with_itself(shape)
 
-  _ = deduce(demands(shape, 0, Square { row: 0, column: 0 })) catch _ { return false }
-  true
+  disputed_line(shape) is none
 }
 
 fn check_alone(patch: Patch, sketch: Sketch, index: Int) {
@@ -163,11 +166,7 @@ fn check_alone(patch: Patch, sketch: Sketch, index: Int) {
     }
   }
 
-  origin = Square { row: 0, column: 0 }
-  _ = deduce(demands(sketch.shape, index, origin)) catch e {
-    fail Refusal.unstitchable(index, e.first.line)
-  }
-
+  if disputed_line(sketch.shape) is some(line) { fail Refusal.unstitchable(index, line) }
   if not sketch.fits(patch) { fail Refusal.off_patch(index) }
 }
 

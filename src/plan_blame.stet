@@ -68,7 +68,7 @@ fn best_corner(patch: Patch, forced: Forced, taken: Set<Square>, shape: Shape) -
   for row in 0..=patch.height - shape.height {
     for column in 0..=patch.width - shape.width {
       corner = Square { row, column }
-      missing = outline.count(edge => forced.rules_out(moved(edge, corner)))
+      missing = outline.count(edge => forced.rules_out(moved_edge(edge, corner)))
       if missing == 0 and not taken.has(shape.first_square(corner)) { return corner }
       if 0 < missing < fewest { (best, fewest) = (corner, missing) }
     }

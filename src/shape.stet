@@ -70,6 +70,14 @@ pub fn Square.sides(self) -> [(Square, Edge); 4] {
   ]
 }
 
+// Returns where one of a shape's edges lies, when the shape's top left is at `corner`.
+pub fn moved_edge(edge: Edge, corner: Square) -> Edge {
+  match edge.line.direction {
+    :row => Edge.on_row(edge.line.index + corner.row, edge.along + corner.column)
+    :column => Edge.on_column(edge.line.index + corner.column, edge.along + corner.row)
+  }
+}
+
 pub fn Shape.new(squares: [Square]) -> Shape {
   require squares.size > 0
   claim is_shifted(squares, result.squares) and are_copies(squares, result.squares)
