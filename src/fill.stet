@@ -15,15 +15,18 @@ pub spec fn are_images(first: Int, second: Int, count: Int) -> Bool {
 // A pattern can't mirror about a line, since the lines that cross it have a stitch on one side and
 // a gap on the other. So if there's a middle line, the last line is left out to move the mirror off
 // it.
-pub fn mirror(index: Int, count: Size) -> Size? {
+fn mirror(index: Int, count: Size) -> Size? {
   require 0 <= index < count
   claim every other in 0..count { (result == other) == are_images(index, other, count) }
 
   Size.of(count - count % 2 - 1 - index)
 }
 
+// A line that has no mirror image stands for its own.
+pub fn mirror_or_self(index: Int, count: Size) -> Int { mirror(index, count) else index }
+
 pub fn is_mirrored(starts: [Start]) -> Bool {
-  every index, start in starts { start == starts[mirror(index, starts.size) else index] }
+  every index, start in starts { start == starts[mirror_or_self(index, starts.size)] }
 }
 
 // Gives each free line its mirror image's start. Where both are free, they take the start that's
@@ -42,7 +45,7 @@ pub fn complete(forced: [Start?], proposed: [Start]) -> List<Start> {
   }
 
   List.filled_by(forced.size, index => {
-    image = mirror(index, forced.size) else index
+    image = mirror_or_self(index, forced.size)
     forced[index] else forced[image] else proposed[min(index, image)]
   })
 }
@@ -51,7 +54,7 @@ pub fn complete(forced: [Start?], proposed: [Start]) -> List<Start> {
 // it, as a kaleidoscope would. Returns none if there's nothing to repeat.
 pub fn echo(forced: [Start?]) -> List<Start>? {
   known = List.filled_by(forced.size, index => {
-    forced[index] else forced[mirror(index, forced.size) else index]
+    forced[index] else forced[mirror_or_self(index, forced.size)]
   })
 
   first_known = try known.find_where(start => start is not none)

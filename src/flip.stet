@@ -108,7 +108,7 @@ fn with_images(patch: Patch, listed: [Line], direction: Direction) -> List<Line>
 
 // Returns the line's mirror image, or the line itself if it has none.
 pub fn image_of(patch: Patch, line: Line) -> Line {
-  Line { ..line, index: fill.mirror(line.index, patch.line_count(line.direction)) else line.index }
+  Line { ..line, index: fill.mirror_or_self(line.index, patch.line_count(line.direction)) }
 }
 
 fn flipped_starts(pattern: Pattern, lines: Set<Line>, direction: Direction) -> List<Start> {

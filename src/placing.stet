@@ -6,7 +6,7 @@
 // separate steps. It takes first the steps that have few choices, or have often had none.
 part placing_proofs
 
-import ./fill { mirror }
+import ./fill { mirror_or_self }
 import ./forced { Forced }
 import ./pattern { Direction, Edge, Patch, Pattern, Start }
 import ./shape { Shape, Square }
@@ -387,7 +387,7 @@ fn Lines.of(forced: [Start?], mirrored: Bool) -> Lines? {
 
 // Returns the line that has to start as this one does, which may be itself.
 fn Lines.partner(self, index: Int) -> Int {
-  if @mirrored { mirror(index, @starts.size) else index } else { index }
+  if @mirrored { mirror_or_self(index, @starts.size) } else { index }
 }
 
 fn Lines.middle_offset(self, strip: Strip) -> Int { (@starts.size - strip.starts.size) / 2 }
