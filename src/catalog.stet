@@ -96,8 +96,7 @@ fn grouped(take found: List<Region>) -> Map<Shape, List<Region>> {
   by_shape
 }
 
-// Which squares a flood has reached. It's one block, so that a patch too large for memory fails at
-// once.
+// Which squares a flood has reached, with a mark for each square of the patch in reading order.
 type Seen { patch: Patch, marks: List<Bool> }
   claim @marks.size == @patch.height * @patch.width
 

@@ -85,7 +85,7 @@ fn swapped(patch: Patch, sketch: Sketch) -> Sketch {
 fn nearest(patch: Patch, sketch: Sketch) -> Laid {
   require is_within_limit(sketch.shape)
 
-  drawing = filled(sketch.shape)
+  drawing = with_holes_filled(sketch.shape)
   down = Span(drawing.height, patch.height, sketch.corner?.row, mirrors_down(drawing))
   across = Span(drawing.width, patch.width, sketch.corner?.column, mirrors_across(drawing))
   var target = Bitmap {}
@@ -149,7 +149,7 @@ fn Span.new(drawn: Int, side: Int, place: Int?, mirrors: Bool) -> Span {
 }
 
 // Returns the drawing with all the squares that can't be reached from its frame's edge.
-fn filled(drawing: Shape) -> Shape {
+fn with_holes_filled(drawing: Shape) -> Shape {
   var enclosed = Set<Square>()
   for row in -1..=drawing.height {
     for column in -1..=drawing.width { enclosed.add(Square { row, column }) }

@@ -29,8 +29,8 @@ test "the shape fits the patch, and stays on it if the drawing has a place" {
 }
 
 test "a hole is filled even if it touches the outside at a corner" {
-  expect filled(shape_of(".##\n#.#\n###")).drawing() == [".##", "###", "###"]
-  expect filled(shape_of("#.#\n#.#\n###")).drawing() == ["#.#", "#.#", "###"]
+  expect with_holes_filled(shape_of(".##\n#.#\n###")).drawing() == [".##", "###", "###"]
+  expect with_holes_filled(shape_of("#.#\n#.#\n###")).drawing() == ["#.#", "#.#", "###"]
 }
 
 fn swap_all(text: Str, patch: Patch = roomy) -> List<Sketch> {

@@ -1,9 +1,10 @@
 // Searches for places where the sketches agree on every line.
 //
-// A shape forces each row and column that it touches. Moving it one square across flips the starts
-// that it needs of its rows, and moving it one down flips those of its columns. Apart from that,
-// rows and columns don't affect each other, so the search chooses a shape's rows and its columns in
-// separate steps. It takes first the steps that have few choices, or have often had none.
+// A shape forces each row and column that it touches. Moving it one square across inverts the
+// starts that it needs of its rows, and moving it one down inverts those of its columns. Apart from
+// that, rows and columns don't affect each other, so the search chooses a shape's rows and its
+// columns in separate steps. It takes first the steps that have few choices, or have often had
+// none.
 part placing_proofs
 
 import ./fill { mirror_or_self }
@@ -18,8 +19,9 @@ pub type Outcome = placed(List<Square>) | impossible | gave_up
 // `gave_up_on_mirror` is true if a search for places that mirror better ran out of tries.
 pub data Placement { outcome: Outcome, gave_up_on_mirror: Bool }
 
-// Where a shape's first row or column goes, and whether the starts that it needs are flipped.
-type Slot { offset: Int, flipped: Bool }
+// Where a shape's first row or column goes. It's `inverted` if it needs the opposite starts to its
+// strip's, as it does when its other offset is odd.
+type Slot { offset: Int, inverted: Bool }
 
 // The starts that a shape needs in one direction, when it's in the patch's top left corner.
 type Strip { starts: List<Start?> }
@@ -232,7 +234,9 @@ fn Search.tightest_step(self) -> (Int, Direction, List<Slot>)? {
         its_weight = weight
         fewest = slots.size
         middle = @middle_slot(piece, direction)
-        slots.sort_by(slot => ((slot.offset - middle.offset).abs(), slot.flipped != middle.flipped))
+        slots.sort_by(
+          slot => ((slot.offset - middle.offset).abs(), slot.inverted != middle.inverted)
+        )
         tightest = (index, direction, slots)
       }
     }
@@ -246,7 +250,7 @@ fn Search.middle_slot(self, piece: Piece, direction: Direction) -> Slot {
   (axis, crossing) = (Int(direction), Int(direction.crossing()))
   Slot {
     offset: @lines[axis].middle_offset(piece.strips[axis]),
-    flipped: is_odd(@lines[crossing].middle_offset(piece.strips[crossing])),
+    inverted: is_odd(@lines[crossing].middle_offset(piece.strips[crossing])),
   }
 }
 
@@ -264,8 +268,8 @@ fn Search.open_slots(self, index: Int, direction: Direction, enough: Int) -> Lis
     }
 
     if slots.size >= enough { return slots }
-    for flipped in [false, true] {
-      slot = Slot { offset, flipped }
+    for inverted in [false, true] {
+      slot = Slot { offset, inverted }
       if @allows(index, direction, slot) { slots.push(slot) }
     }
   }
@@ -297,8 +301,8 @@ fn Search.suits_crossing_slot(self, index: Int, step: Step, slot: Slot) -> Bool 
     :column => Square { row: crossing.offset, column: slot.offset }
   }
 
-  slot.flipped == is_odd(crossing.offset)
-    and crossing.flipped == is_odd(slot.offset)
+  slot.inverted == is_odd(crossing.offset)
+    and crossing.inverted == is_odd(slot.offset)
     and not @taken.has(@board.pieces[index].shape.first_square(corner))
 }
 
@@ -330,8 +334,8 @@ fn Board.new(sketches: [Sketch], lines: [Lines; 2]) -> Board {
 fn slots_at(place: Square?) -> [Slot?; 2] {
   corner = place else return [none, none]
   [
-    Slot { offset: corner.row, flipped: is_odd(corner.column) },
-    Slot { offset: corner.column, flipped: is_odd(corner.row) },
+    Slot { offset: corner.row, inverted: is_odd(corner.column) },
+    Slot { offset: corner.column, inverted: is_odd(corner.row) },
   ]
 }
 
@@ -364,7 +368,7 @@ fn Strip.new(shape: Shape, direction: Direction) -> Strip {
 
 fn Strip.start(self, index: Int, slot: Slot) -> Start? {
   start = try @starts[index]
-  if slot.flipped { start.opposite() } else { start }
+  if slot.inverted { start.opposite() } else { start }
 }
 
 // Returns none if the lines are to mirror, and those that are forced don't.

@@ -41,7 +41,7 @@ spec fn Strip.is_of(self, shape: Shape, direction: Direction) -> Bool {
 
 spec fn Strip.is_kept_by(self, starts: [Start], slot: Slot) -> Bool {
   0 <= slot.offset <= starts.size - @starts.size and every index, start in @starts {
-    start is none or (start == starts[slot.offset + index]) != slot.flipped
+    start is none or (start == starts[slot.offset + index]) != slot.inverted
   }
 }
 
@@ -61,7 +61,7 @@ spec fn is_set_up(pieces: [Piece], slots: [[Slot?; 2]], sketches: [Sketch]) -> B
 spec fn leads_to(chosen: Slot?, direction: Direction, corner: Square) -> Bool {
   slot = chosen else return true
   slot.offset == corner.offset(direction)
-    and slot.flipped == (corner.offset(direction.crossing()) % 2 == 1)
+    and slot.inverted == (corner.offset(direction.crossing()) % 2 == 1)
 }
 
 spec fn Board.is_answer(self, pattern: Pattern, corners: [Square]) -> Bool {
@@ -265,7 +265,7 @@ proof fn no_slot_no_answer(board: Board, index: Int, direction: Direction) {
     corner = corners[index]
     prove board.rules_out(index, direction, Slot {
       offset: corner.offset(direction),
-      flipped: corner.offset(direction.crossing()) % 2 == 1,
+      inverted: corner.offset(direction.crossing()) % 2 == 1,
     })
   }
 }

@@ -76,7 +76,7 @@ fn stitched(request: Request, corners: [Square], gave_up_on_mirror: Bool) -> Pla
 
   all = all_demands(request, corners)
   forced = deduce(all) catch _ { panic("the search only returns places that agree") }
-  pattern = filled(request.patch, forced, request.seed)
+  pattern = completed_pattern(request.patch, forced, request.seed)
   prove every demand in all { agrees(pattern, demand) }
   prove every index, sketch in request.sketches {
     sketch.shape.is_closed_in(pattern, corners[index])
@@ -170,7 +170,7 @@ fn check_alone(patch: Patch, sketch: Sketch, index: Int) {
   if not sketch.fits(patch) { fail Refusal.off_patch(index) }
 }
 
-fn filled(patch: Patch, forced: Forced, seed: Int?) -> Pattern {
+fn completed_pattern(patch: Patch, forced: Forced, seed: Int?) -> Pattern {
   claim result.patch == patch
   claim free_lines_mirror(result, forced)
   claim every line, demand in forced.by_line {
@@ -179,12 +179,12 @@ fn filled(patch: Patch, forced: Forced, seed: Int?) -> Pattern {
 
   Pattern {
     patch,
-    rows: filled_starts(patch, forced, :row, seed),
-    columns: filled_starts(patch, forced, :column, seed),
+    rows: completed_starts(patch, forced, :row, seed),
+    columns: completed_starts(patch, forced, :column, seed),
   }
 }
 
-fn filled_starts(patch: Patch, forced: Forced, direction: Direction, seed: Int?) -> List<Start> {
+fn completed_starts(patch: Patch, forced: Forced, direction: Direction, seed: Int?) -> List<Start> {
   starts = forced.starts(direction, patch.line_count(direction))
   echoed = if seed is none { fill.echo(starts) } else { none }
   var rng = random.stream(seed else 0, Int(direction))
