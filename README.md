@@ -1,75 +1,106 @@
 # One Stitch Pattern Finder
 
-In hitomezashi, every row and column is a running stitch that starts with either a stitch or a gap.
-Sketch the closed shapes that you want, and `onestitch` finds places for them, deduces the starts
-that they force, and fills in the rest symmetrically. It draws an SVG stitching guide, with every
-enclosed region shaded and cataloged by shape.
+Hitomezashi is a Japanese stitching style in which every row and column is a running stitch. Each line
+starts with either a stitch or a gap, and those starts decide which crosses, steps and flowers appear.
 
-## Running it
+`onestitch` finds the starts for you. You give it the size of a patch and sketch the closed shapes that
+you want. It finds places for them, deduces the starts that they force, and fills in the rest
+symmetrically. Then it draws an SVG stitching guide, with every enclosed region shaded and cataloged by
+shape.
 
-    stet build -o onestitch
+## A first example
 
-    ./onestitch 33x23 examples/garden.txt -o guide.svg        # find a pattern with these shapes
-    ./onestitch 45x35 --seed 5 -o guide.svg                   # explore symmetric patterns
-    ./onestitch 23x23 --rows 0110 --columns 0110 > guide.svg  # choose the starts yourself
+Save these two sketches as shapes.txt:
 
-The size is the width and height in squares. Rows and columns are the lines around those squares,
-numbered from 1 at the top left. Only an odd size can mirror exactly about its middle. A patch may have
-at most 100,000 squares on a side, and 10,000,000 in all. A larger size is a bad option.
-
-With `-o`, the command also prints the starts and the catalog, whose drawings you can use as sketches.
-In `--rows` and `--columns`, 1 is a stitch, 0 is a gap and a dot leaves the line free, and what you
-write repeats across the patch. Free lines echo the forced ones, as in a kaleidoscope, unless you
-give a `--seed`.
-
-`-o` only replaces a file that's empty or begins with `<svg`, as a guide does, whatever its name. Any
-other file, or a link to one, is refused with exit code 2 and left as it was. So is the file that you
-named as your sketches. New files, devices and pipes are written to as usual.
-
-## Sketches
-
-Draw each shape with `#`, and put a blank line between them. A heading may name the shape, and may say
-where its top left corner goes, not counting any margin of dots. Without a place, it goes wherever it
-fits. It's never turned. Lines may end in LF, CR LF or a bare CR, in any mix.
-
-    // Lines like this one are comments.
-    flower  // and so is the rest of this one
+    flower
     ..#..
     .###.
     #####
     .###.
     ..#..
 
+    eye
+    #
+
+Build the program, and ask for a patch of 5 by 5 squares that has both:
+
+    stet build -o onestitch
+    ./onestitch 5x5 shapes.txt -o guide.svg
+
+It saves the guide as guide.svg, which you can open in a browser, and prints this summary:
+
+    rows     101101
+      forced ^^^^^^
+    columns  101101
+      forced ^^^^^^
+    sketch 1 (flower) is shape A, at row 1, column 1
+    sketch 2 (eye) is shape B, at row 3, column 3
+
+    2 closed shapes of 2 kinds
+
+    A × 1 (5x5, 12 squares)
+    ..#..
+    .###.
+    ##.##
+    .###.
+    ..#..
+
+    B × 1 (1x1, 1 square)
+    #
+
+The digits say how each row and column starts: 1 is a stitch and 0 is a gap. A `^` marks a start that's
+forced by what you asked for. Next comes a note on where each sketch went, and then the catalog of closed
+shapes, whose drawings you can use as sketches. Here the eye lies in the middle of the flower.
+
+## Running it
+
+    ./onestitch 33x23 examples/garden.txt -o guide.svg        # find a pattern with these shapes
+    ./onestitch 45x35 --seed 5 -o guide.svg                   # explore symmetric patterns
+    ./onestitch 23x23 --rows 0110 --columns 0110 > guide.svg  # choose the starts yourself
+
+The size is the width and height in squares. Rows and columns are the lines around those squares,
+numbered from 1 at the top left. Only an odd size can mirror exactly about its middle.
+
+With `-o`, the command saves the guide and prints the summary. Without it, the command prints the guide.
+
+In `--rows` and `--columns`, 1 is a stitch, 0 is a gap and a dot leaves the line free. What you write
+repeats across the patch. Free lines echo the forced ones, as in a kaleidoscope, unless you give a
+`--seed`, which fills them at random.
+
+## Sketches
+
+Draw each shape with `#`, and put a blank line between one sketch and the next. A heading may name the
+shape, and may say where its top left corner goes, not counting any margin of dots. A sketch without a
+place goes wherever it fits. It's never turned. `//` begins a comment.
+
+    // The cross goes against the left edge.
     cross at row 2, column 1
     .#.
     ###
     .#.
 
-Sketches that can't all be stitched are refused. Add a single `#` headed `at row 5, column 7` to those
-two, and you get:
+## When sketches are refused
 
-    onestitch: conflict on row 5: sketch 2 (cross) at row 2, column 1 starts it with a gap, but sketch 3 at row 5, column 7 with a stitch
+If your sketches can't all be stitched, you get no guide, and a message says why. Save these two as
+conflict.txt:
+
+    left at row 1, column 1
+    #
+
+    right at row 2, column 6
+    #
+
+Both have a stitch on row 2, and they need that row to start in different ways. So this command:
+
+    ./onestitch 9x9 conflict.txt -o guide.svg
+
+prints the line that they disagree on:
+
+    onestitch: conflict on row 2: sketch 1 (left) at row 1, column 1 starts it with a stitch, but sketch 2 (right) at row 2, column 6 with a gap
 
 The exit code is 1 for such a refusal, 2 for a bad option or file, and 3 if the search for places gave
-up, in which case a higher `--tries` may settle it. If only the search for places that mirror gave up,
-you get a less symmetric guide, and a warning that says so.
-
-Write a place just as in `cross at row 2, column 1`. A heading with no place is refused as a misworded
-one if it numbers a row or a column, or has the word `at`, with any capitals, right before a word that
-begins with a digit, as in `cross At 2,5`. Other wordings, such as `cross @ 2,5`, may pass as names.
-
-`//` begins a comment wherever it stands, in a heading or a row too, and the comment runs to the end of
-its line. So no name has `//` in it. A line with nothing but a comment isn't a blank line. Such a line
-may stand above a drawing, under its heading or below it, but a row can't be commented out from the
-middle of a drawing. The row below it, even a row of dots, is refused with its line's number, since the
-two parts may have been meant as two drawings.
-
-A heading needs a blank line between it and the drawing above, and a comment doesn't count as one. So
-a mistyped row, such as `XXX`, is refused with its line's number. But a mistyped first row with no `#`
-can't be told from a name, and is taken for one, so check the names in the summary or on the guide.
-
-The guide and the summary have a note on where each sketch went. The guide breaks a note over
-lines if it might not fit the page. The summary keeps it on one.
+up. If only the search for places that mirror gave up, you get a less symmetric guide, and a warning that
+says so.
 
 ## The nearest shape
 
@@ -97,8 +128,8 @@ the new shape's own corner. The summary and the guide picture each change, again
     .###.
     ..+..
 
-`#` is kept, `+` is added and `-` is taken away. The drawing has to fit the patch and its place, and be
-at most 13x13, not counting margins. Otherwise it's refused, with exit code 1.
+A `#` is kept, a `+` is added and a `-` is taken away. The drawing has to fit the patch and its place, and
+be at most 13x13, not counting margins. Otherwise it's refused, with exit code 1.
 
 ## Flipping lines
 
@@ -115,14 +146,60 @@ guide list all that flipped:
     flipped rows: 2, 7
     flipped columns: 1, 3, 6, 8
 
-If you give either option more than once, its lists count as one. A list that's empty, or has anything
-but the numbers of the patch's lines, is a bad option, wherever it comes. Of any other option, the last
-value counts.
-
 Your sketches stay closed and in their places. So if a sketch's outline runs along a listed line or its
-mirror image, you get no guide, and the exit code is 1:
+mirror image, you get no guide, and the exit code is 1. A cross in the middle of a 7x7 patch refuses
+`--flip-rows 3` like this:
 
     onestitch: --flip-rows can't flip row 3: sketch 1 (cross) at row 3, column 3 has stitches on it, and would no longer be closed
+
+## Limits
+
+- A patch may have at most 100,000 squares on a side, and 10,000,000 in all. A larger size is a bad option.
+- The search for places can give up even though your sketches would fit. A higher `--tries` sometimes
+  settles it, but may not help at all. Giving some sketches a place may help, and so may giving some starts
+  with `--rows` or `--columns`.
+- Starts beyond the last line are ignored, with no warning. So `5x5 --rows 0101011111` uses just `010101`.
+- A file with no sketches, such as an empty one or one that has only comments, is the same as no file.
+
+## Rarer rules
+
+### Saving
+
+`-o` only replaces a file that's empty or begins with `<svg`, as a guide does, whatever its name. Any
+other file, or a link to one, is refused with exit code 2 and left as it was. So is the file that you
+named as your sketches. New files, devices and pipes are written to as usual.
+
+Only a file's first four bytes are looked at. So a file of sketches that begins with `<svg` passes for a
+guide, and `-o` replaces it unless you also named it as your sketches.
+
+### Headings
+
+Write a place just as in `cross at row 2, column 1`. A heading with no place is refused as a misworded
+one if it numbers a row or a column, or has the word `at`, with any capitals, right before a word that
+begins with a digit, as in `cross At 2,5`. Other wordings, such as `cross @ 2,5`, may pass as names.
+
+A heading needs a blank line between it and the drawing above, and a comment doesn't count as one. So
+a mistyped row, such as `XXX`, is refused with its line's number. But a mistyped first row with no `#`
+can't be told from a name, and is taken for one, so check the names in the summary or on the guide.
+
+The guide breaks a sketch's note over lines if it might not fit the page. The summary keeps it on one
+line, however long the name is.
+
+### Comments and line ends
+
+`//` begins a comment wherever it stands, in a heading or a row too, and the comment runs to the end of
+its line. So no name has `//` in it. A line with nothing but a comment isn't a blank line. Such a line
+may stand above a drawing, under its heading or below it, but a row can't be commented out from the
+middle of a drawing. The row below it, even a row of dots, is refused with its line's number, since the
+two parts may have been meant as two drawings.
+
+Lines may end in LF, CR LF or a bare CR, in any mix.
+
+### Repeated options
+
+If you give `--flip-rows` or `--flip-columns` more than once, its lists count as one. A list that's empty,
+or has anything but the numbers of the patch's lines, is a bad option, wherever it comes. If you repeat
+any other option, its last value counts.
 
 ## What's proved
 
@@ -169,40 +246,46 @@ on saving are at the top level of src/main.stet.
 
 ## What's checked on every run
 
-The places that the search finds: each is on the patch, is the one that you gave if you gave one, and
-agrees with the others. A sketch with no place has a shape of its own, which is taken to mean that no
-other sketch has the same first square. If any of that were false, the command would panic and draw
-nothing.
+The places that the search finds are checked before they're used. Each has to be on the patch, be the one
+that you gave if you gave one, and agree with the others. A sketch with no place has to have a shape of its
+own, which is taken to mean that no other sketch has the same first square. If any of that were false, the
+command would panic and draw nothing.
 
 In the same way, a changed shape is checked to be one that can be stitched, and to fit the patch at its
 place.
 
 ## What's only tested
 
-- That the search finds places, and doesn't just give up. It can run out of `--tries` even though
-  there are places.
-- That the pattern mirrors as well as any could, unless you're warned that the tries ran out. This, the
-  refusals and the forced lines are compared with trying every pattern on patches of up to 64 squares,
-  with lopsided sketches, repeated ones and given starts.
-- That when no arrangement fits, the sketches that are named are part of the trouble, and not just in
-  the way at the places that were tried. With too few `--tries`, they may not be.
-- That a refusal only says "no place left", and names no line, when two copies need the very same place.
-- That `--nearest` tries every shape that it should. Its 110,868 shapes of up to 15x15 come from a
-  theorem, and are compared with all that a separate search finds by trying every way to sew a loop.
-  Each is tested to be one piece, with no holes, that can be stitched.
-- The rest of its choice: holes, mirrors, the reach, the patch and ties. That's compared with a plain
-  model, on every drawing of up to 4x4 and on about a thousand random ones, of up to 13x13.
-- The guide, which is read back and compared with the pattern: its stitches, line numbers, start
-  marks, shading, letters, gold edges, pictures of changes and catalog cards, and that they fit on the
-  page. No test renders it.
-- That all of each note, caption and list of flipped lines is on the page, going by the widths of DejaVu
-  Sans and Liberation Sans, and square Japanese characters. A much wider font or symbol could still
-  overflow.
-- That the lists of a repeated option all count, and which sizes are refused.
-- Which files `-o` refuses, with random contents, through links, and when one is saved during a run.
-- Reading sketches and options, and the text of the summary and the refusals, counts included. Every
-  file of up to six lines of six kinds is compared with a plain model, and those of up to four are read
-  with every mix of line ends, and with a comment after each line.
+Tests check each of the following, but nothing proves it.
+
+- **Finding places.** The search finds places for the sketches that are tried, and doesn't just give up.
+- **Symmetry.** The pattern mirrors as well as any could, unless you're warned that the tries ran out.
+  This, the refusals and the forced lines are compared with trying every pattern on patches of up to 64
+  squares, with lopsided sketches, repeated ones and given starts.
+- **Blame.** When no arrangement fits, the sketches that are named are part of the trouble, and not just
+  in the way at the places that were tried. With too few `--tries`, they may not be. A refusal only says
+  "no place left", and names no line, when two copies need the very same place.
+- **The shapes that `--nearest` tries.** Its 110,868 shapes of up to 15x15 come from a theorem, and are
+  compared with all that a separate search finds by trying every way to sew a loop. Each is tested to be
+  one piece, with no holes, that can be stitched.
+- **The shape that it chooses.** How it treats holes, mirrors, the reach, the patch and ties is compared
+  with a plain model, on every drawing of up to 4x4 and on about a thousand random ones, of up to 13x13.
+- **The guide.** Its stitches, line numbers, start marks, shading, letters, gold edges, pictures of changes
+  and catalog cards are read back and compared with the pattern, and have to fit on the page. No test
+  renders it.
+- **The guide's text.** All of each note, caption of a change and list of flipped lines is on the page,
+  going by the widths of DejaVu Sans and Liberation Sans, and square Japanese characters. A much wider font
+  or symbol could still overflow.
+- **Options.** The lists of a repeated option all count, and just the sizes beyond the limits are refused.
+- **Saving.** `-o` refuses the right files. That's tried with random contents, through links, and with a
+  file that's saved during a run.
+- **Reading and wording.** Sketches and options are read as described above, and the summary and the
+  refusals have the right words and counts. Every file of up to six lines of six kinds is compared with a
+  plain model, and those of up to four are read with every mix of line ends, and with a comment after each
+  line.
 
 The catalog is also compared with a separate plain version, on every 5x5 pattern and on larger random
 ones, and with published theorems about hitomezashi loops.
+
+`stet prove` checks the proofs, and `stet test --scripts` runs the tests. A module's tests are beside it in
+src, those of the whole command are in src/command, and test/run.sh tries the built program.

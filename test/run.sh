@@ -21,6 +21,14 @@ expect_text() {
 garden=$(dirname "$0")/../examples/garden.txt
 
 # The examples in README.md.
+printf 'flower\n..#..\n.###.\n#####\n.###.\n..#..\n\neye\n#\n' > shapes.txt
+expect_exit 0 "$PROGRAM" 5x5 shapes.txt -o guide.svg
+expect_text out 'sketch 2 (eye) is shape B, at row 3, column 3'
+
+printf 'left at row 1, column 1\n#\n\nright at row 2, column 6\n#\n' > conflict.txt
+expect_exit 1 "$PROGRAM" 9x9 conflict.txt -o guide.svg
+expect_text err 'conflict on row 2: sketch 1 (left) '
+
 expect_exit 0 "$PROGRAM" 33x23 "$garden" -o guide.svg
 expect_text out 'sketch 1 (persimmon) is shape A, at row 8, column 13'
 expect_text guide.svg '</svg>'
