@@ -1,5 +1,4 @@
-// The command line, and the request that it makes. The comments on `Options` are the text
-// of --help.
+// The command line, and the request that it makes. The comments on `Options` are shown by --help.
 import cli
 import io
 import ./forced { Demand }

@@ -12,15 +12,9 @@ test "a lone cross echoes into linked crosses" {
 }
 
 test "a shape that can't be stitched is refused with its own line" {
-  expect plan(request_for(9, 9, "#\n\n##")) fails :unstitchable(1, Line {
-    direction: :row,
-    index: 0,
-  })
-
-  expect plan(request_for(9, 9, "#\n#")) fails :unstitchable(0, Line {
-    direction: :column,
-    index: 0,
-  })
+  (wide, tall) = (request_for(9, 9, "#\n\n##"), request_for(9, 9, "#\n#"))
+  expect plan(wide) fails :unstitchable(1, Line { direction: :row, index: 0 })
+  expect plan(tall) fails :unstitchable(0, Line { direction: :column, index: 0 })
 }
 
 test "a hole may be drawn, if it's the one that the outline makes" {

@@ -6,8 +6,8 @@ part of plan
 // Something that the stitcher could leave out of her request.
 type Party = given(Direction) | sketch(index: Int)
 
-// Finds a line to blame when no places would do. It gives each culprit's sketch in turn
-// its best place, until one of them disagrees even there.
+// Finds a line to blame when no places would do. It gives each culprit's sketch in turn its best
+// place, until one of them disagrees even there.
 fn explain(request: Request, fixed: [Demand]) -> Refusal {
   proved require all_fit(request), every demand in fixed { was_made(request, demand) }
   claim is_true_of(request, result) and result is not :gave_up

@@ -1,4 +1,5 @@
-// Every reason that a run has to refuse a guide, with its exit code and its message.
+// The reasons that a run stops with no guide, and the exit code and message of each. A bad command
+// line, or a file that can't be read or written, is reported by main.
 import ./flip { WouldOpen }
 import ./guide
 import ./line_numbers { NoSuchLine }
